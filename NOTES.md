@@ -1,0 +1,25 @@
+# Notes
+
+## Open questions about the spec
+- **What becomes of a reserved place that can't be filled?** It's reported, and goes to open
+  competition, so that the university doesn't waste a nomination. If a funder wants it left empty,
+  the office has to count again with fewer places.
+- **May a proposal that nobody ranked be nominated?** It may, if a reserved place needs it or no
+  other proposal can take a place. The count then shows it nominated with no votes.
+- **Which transferable vote?** The quota is the exact Droop quota, which has to be exceeded, since
+  rounding it up distorts a small committee's vote. A surplus moves the same share of every ballot
+  that the winner holds (weighted inclusive Gregory).
+- **Who settles a tie that the ballots can't?** The proposal that's listed first wins it, and the
+  count says so. The office should therefore draw the order of the list by lot.
+
+## Rules that must always hold
+1. No vote is lost or made up. At every stage, the active, retained and exhausted votes equal the
+   ballots cast, in exact fractions.
+2. No reviewer's vote, nor any part of it, ever reaches a proposal that they have a conflict with.
+3. No department or career stage gets more nominees than its cap, and the funder never gets more
+   nominees than it has places.
+4. A reserved place is filled whenever the proposals and the limits allow it, and one that isn't
+   filled is reported.
+5. No place is left empty that the caps would let a proposal take.
+6. Where no limit is in the way, reviewers who together hold more than so many quotas, and who put
+   the same proposals first, get that many of them nominated.
