@@ -1,0 +1,118 @@
+// What the grants office supplies, and the checks that it has to pass before it's counted.
+//
+// Everything that's named has to be declared, and spelled the same each time. Otherwise a slip of
+// the pen could hide a conflict, dodge a cap or give a reviewer a second ballot.
+import json { Json }
+import unicode
+
+pub type Name = Text where not it.is_blank(), "can't be blank"
+pub type Places = Int where it >= 1
+pub type Limit = Int where it >= 0
+
+pub data Election {
+  places: Places,
+  departments: List<Group>,
+  career_stages: List<Group> = [],
+  proposals: List<Proposal>,  // A tie that the ballots can't settle goes to the earlier one.
+  reviewers: List<Name>,
+  conflicts: List<Conflict>,
+  ballots: List<Ballot>,
+}
+
+// A department or a career stage. It gets at most `cap` places, and at least `reserved` if it can.
+pub data Group { name: Name, cap: Limit? = none, reserved: Limit = 0 }
+
+pub data Proposal { id: Name, title: Text = "", department: Name, career_stage: Name? = none }
+pub data Conflict { reviewer: Name, proposal: Name }
+
+// The ranking has proposals' ids, best first. It needn't have them all.
+pub data Ballot { reviewer: Name, ranking: List<Name> }
+
+pub Election is Json
+
+// A proposal's position in `Election.proposals`.
+pub type Position = Size
+
+pub table Subject | noun: Str {
+  department      | "department"
+  career_stage    | "career stage"
+  proposal        | "proposal"
+  reviewer        | "reviewer"
+}
+
+// Why an election can't be counted.
+pub type Refusal =
+  | declared_twice(subject: Subject, name: Text)
+  | undeclared(subject: Subject, name: Text, named_by: Text)
+  | no_career_stage(proposal: Text)
+  | voted_twice(reviewer: Text)
+  | ranked_twice(reviewer: Text, proposal: Text)
+
+pub Refusal is Shown {
+  fn text(self) -> Text {
+    match self {
+      :declared_twice(subject, name) => "the {subject.noun} \"{name}\" is declared twice"
+      :undeclared(subject, name, named_by) =>
+        "{named_by} names the {subject.noun} \"{name}\", which isn't declared"
+      :no_career_stage(proposal) => "the proposal \"{proposal}\" has no career stage"
+      :voted_twice(reviewer) => "\"{reviewer}\" has more than one ballot"
+      :ranked_twice(reviewer, proposal) => "\"{reviewer}\" ranks \"{proposal}\" more than once"
+    }
+  }
+}
+
+// Reads an election from JSON. An unknown field is refused, since it may be a misspelled limit.
+pub fn Election.from_json(source: [u8]) -> Election { json.decode_strict<Election>(source) }
+
+// Fails with the first Refusal that applies.
+pub fn Election.validate(self) {
+  departments = declare(:department, @departments.map(group => group.name))
+  career_stages = declare(:career_stage, @career_stages.map(group => group.name))
+  proposals = declare(:proposal, @proposals.map(proposal => proposal.id))
+  reviewers = declare(:reviewer, @reviewers)
+
+  for proposal in @proposals {
+    named_by = "the proposal \"{proposal.id}\""
+    departments.insist_on(proposal.department, named_by)
+    if proposal.career_stage is some(stage) {
+      career_stages.insist_on(stage, named_by)
+    } else if not @career_stages.is_empty() {
+      fail Refusal.no_career_stage(proposal.id)
+    }
+  }
+
+  for conflict in @conflicts {
+    reviewers.insist_on(conflict.reviewer, "a conflict")
+    proposals.insist_on(conflict.proposal, "a conflict")
+  }
+
+  var voters = Set<Text>()
+  for ballot in @ballots {
+    reviewers.insist_on(ballot.reviewer, "a ballot")
+    if not voters.add(ballot.reviewer) { fail Refusal.voted_twice(ballot.reviewer) }
+
+    named_by = "the ballot of \"{ballot.reviewer}\""
+    var ranked = Set<Text>()
+    for id in ballot.ranking {
+      proposals.insist_on(id, named_by)
+      if not ranked.add(id) { fail Refusal.ranked_twice(ballot.reviewer, id) }
+    }
+  }
+}
+
+type Declared { subject: Subject, names: Set<Text> }
+
+// Names that differ only in case or in the space around them count as one name declared twice.
+fn declare(subject: Subject, names: [Name]) -> Declared {
+  var keys = Set<Text>(), spellings = Set<Text>()
+  for name in names {
+    if not keys.add(unicode.name_key(name)) { fail Refusal.declared_twice(subject, name) }
+    spellings.add(name)
+  }
+
+  Declared { subject, names: spellings }
+}
+
+fn Declared.insist_on(self, name: Str, named_by: Str) {
+  if not @names.has(name) { fail Refusal.undeclared(@subject, name, named_by) }
+}

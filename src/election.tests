@@ -1,0 +1,68 @@
+const sample = `
+  {
+    "places": 1,
+    "departments": [{"name": "Physics", "cap": 1}, {"name": "History"}],
+    "career_stages": [{"name": "early", "reserved": 1}],
+    "proposals": [
+      {"id": "A", "title": "Cold atoms", "department": "Physics", "career_stage": "early"},
+      {"id": "B", "department": "History", "career_stage": "early"}
+    ],
+    "reviewers": ["Ann", "Bo", "Cy"],
+    "conflicts": [{"reviewer": "Ann", "proposal": "A"}],
+    "ballots": [{"reviewer": "Ann", "ranking": ["A", "B"]}, {"reviewer": "Bo", "ranking": []}]
+  }
+  `
+
+// Returns the message that the sample is refused with, after one edit.
+fn refusal_after(before: Str, after: Str) -> Text {
+  Election.from_json(sample.replace(before, after)).validate() catch e { return "{e}" }
+  "accepted"
+}
+
+test "a sound election is read and accepted" {
+  election = Election.from_json(sample)
+  election.validate()
+  expect election.departments == [Group { name: "Physics", cap: 1 }, Group { name: "History" }]
+  expect election.career_stages == [Group { name: "early", reserved: 1 }]
+  expect election.ballots[0] == Ballot { reviewer: "Ann", ranking: ["A", "B"] }
+}
+
+test "a misspelled name can't hide a conflict" {
+  expect refusal_after(`"Ann", "proposal"`, `"ann", "proposal"`)
+    == `a conflict names the reviewer "ann", which isn't declared`
+  expect refusal_after(`"proposal": "A"`, `"proposal": "A "`)
+    == `a conflict names the proposal "A ", which isn't declared`
+  expect refusal_after(`"Ann", "ranking"`, `"Anne", "ranking"`)
+    == `a ballot names the reviewer "Anne", which isn't declared`
+  expect refusal_after(`"Cy"`, `"ANN "`) == `the reviewer "ANN " is declared twice`
+}
+
+test "a proposal can't dodge a limit" {
+  expect refusal_after(`"department": "Physics"`, `"department": "physics"`)
+    == `the proposal "A" names the department "physics", which isn't declared`
+  expect refusal_after(`"name": "History"`, `"name": "physics"`)
+    == `the department "physics" is declared twice`
+  expect refusal_after(`"name": "early"`, `"name": "Early"`)
+    == `the proposal "A" names the career stage "early", which isn't declared`
+  expect refusal_after(`"History", "career_stage": "early"`, `"History"`)
+    == `the proposal "B" has no career stage`
+  expect refusal_after(`"id": "B"`, `"id": "A"`) == `the proposal "A" is declared twice`
+}
+
+test "a reviewer has one ballot, which ranks known proposals once each" {
+  expect refusal_after(`"Bo", "ranking"`, `"Ann", "ranking"`) == `"Ann" has more than one ballot`
+  expect refusal_after(`["A", "B"]`, `["B", "B"]`) == `"Ann" ranks "B" more than once`
+  expect refusal_after(`["A", "B"]`, `["C"]`)
+    == `the ballot of "Ann" names the proposal "C", which isn't declared`
+}
+
+test "a number out of range, a blank name and a misspelled field are refused as they're read" {
+  (before, after, complaint) = each(
+    (`"places": 1`, `"places": 0`, "places"),
+    (`"cap": 1`, `"cap": -1`, "departments[0].cap"),
+    (`"reserved": 1`, `"reserved": -1`, "career_stages[0].reserved"),
+    (`"Cy"`, `" "`, "reviewers[2]"),
+    (`"cap": 1`, `"caps": 1`, "caps isn't allowed here"),
+  )
+  expect refusal_after(before, after).contains(complaint)
+}
