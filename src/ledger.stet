@@ -1,0 +1,147 @@
+// Keeps track of where every part of every ballot is. It moves votes, but decides nothing.
+//
+// Amounts are whole numbers of a unit, and `per_vote` units make one vote. When a surplus needs a
+// finer unit, every amount is scaled to it, so nothing is ever rounded.
+import big { Nat }
+import ./ballots { Ranking }
+import ./election { Position }
+import ./fraction { Fraction }
+
+pub type Standing = continuing | nominated | out
+
+// A ballot, or a part of one. If it has no holder, it's exhausted.
+pub data Parcel { ballot: Size, holder: Position?, amount: Nat }
+
+pub type Ledger {
+  pub readonly rankings: List<Ranking>,
+  pub readonly standings: List<Standing>,
+  per_vote: Nat,
+  parcels: List<Parcel>,
+}
+  claim @per_vote.value() > 0
+  claim total(@parcels) == @rankings.size * @per_vote.value()
+  claim follow_rankings(@parcels, @rankings)
+
+// The votes at one moment, in units.
+pub type Tally {
+  pub readonly per_vote: Nat,
+  pub readonly held: List<Nat>,  // by each proposal
+  pub readonly active: Nat,      // held by continuing proposals
+  pub readonly retained: Nat,    // held by nominees
+  pub readonly exhausted: Nat,   // with no continuing proposal left to go to
+  pub readonly parcels: ProofOnly<List<Parcel>>,
+}
+  claim @per_vote.value() > 0
+  claim every proposal, amount in @held { amount.value() == held_by(@parcels, proposal) }
+  claim @held.sum(amount => amount.value()) == @active.value() + @retained.value()
+
+spec fn total(parcels: [Parcel]) -> Int { parcels.sum(parcel => parcel.amount.value()) }
+
+pub spec fn held_by(parcels: [Parcel], proposal: Int) -> Int {
+  parcels.sum(parcel => {
+    if parcel.holder is some(holder) and holder == proposal { parcel.amount.value() } else { 0 }
+  })
+}
+
+// Each parcel is exhausted, or is with a proposal that its ballot ranks.
+pub spec fn follow_rankings(parcels: [Parcel], rankings: [Ranking]) -> Bool {
+  every parcel in parcels {
+    parcel.ballot < rankings.size
+      and if parcel.holder is some(holder) { rankings[parcel.ballot].has(holder) }
+  }
+}
+
+pub spec fn Tally.accounts_for(self, ballots: Int) -> Bool {
+  @active.value() + @retained.value() + @exhausted.value() == ballots * @per_vote.value()
+}
+
+// Gives each ballot to its first preference.
+pub fn Ledger.new(take rankings: List<Ranking>, proposal_count: Size) -> Ledger {
+  claim result.rankings == old rankings
+
+  var parcels = List<Parcel>()
+  for ballot, ranking in rankings {
+    parcels.push(Parcel { ballot, holder: ranking.first(), amount: Nat.from_u64(1) })
+  }
+
+  standings = List.filled(proposal_count, Standing.continuing)
+  Ledger { rankings, standings, per_vote: Nat.from_u64(1), parcels }
+}
+
+// The nominee keeps all of its votes, until `pass_on_surplus` is called.
+pub fn Ledger.nominate(edit self, proposal: Position) { @standings[proposal] = :nominated }
+
+// Takes the proposals out of the count together, and passes on all that they hold.
+pub fn Ledger.exclude(edit self, proposals: [Position]) {
+  for proposal in proposals { @standings[proposal] = :out }
+  for edit parcel in @parcels {
+    if parcel.holder is some(holder) and @standings[holder] is :out {
+      parcel.holder = next_choice(@rankings[parcel.ballot], @standings)
+    }
+  }
+}
+
+// Passes on the same share of each parcel that the nominee holds, and leaves it the rest.
+pub fn Ledger.pass_on_surplus(edit self, nominee: Position, share: Fraction) {
+  kept = share.denominator.checked_sub(share.numerator) else panic("a share is at most the whole")
+
+  var parcels = List<Parcel>()
+  for at, parcel in @parcels {
+    invariant total(parcels) == total(@parcels[..at]) * share.denominator.value()
+
+    if parcel.holder == nominee {
+      parcels.push(Parcel { ..parcel, amount: parcel.amount.mul(kept) })
+      parcels.push(Parcel {
+        ballot: parcel.ballot,
+        holder: next_choice(@rankings[parcel.ballot], @standings),
+        amount: parcel.amount.mul(share.numerator),
+      })
+    } else {
+      parcels.push(Parcel { ..parcel, amount: parcel.amount.mul(share.denominator) })
+    }
+  }
+
+  @parcels = parcels
+  @per_vote = @per_vote.mul(share.denominator)
+}
+
+// No proposal returns to the count, so those that a parcel has already passed are skipped again.
+fn next_choice(ranking: [Position], standings: [Standing]) -> Position? {
+  ranking.first_where(proposal => standings[proposal] is :continuing)
+}
+
+pub fn Ledger.tally(self) -> Tally {
+  claim result.accounts_for(@rankings.size)
+  claim follow_rankings(result.parcels, @rankings)
+
+  var held = List.filled(@standings.size, Nat.zero())
+  var active = Nat.zero(), retained = Nat.zero(), exhausted = Nat.zero()
+  for at, parcel in @parcels {
+    invariant active.value() + retained.value() + exhausted.value() == total(@parcels[..at])
+
+    if parcel.holder is some(holder) {
+      held[holder] = held[holder].add(parcel.amount)
+      match @standings[holder] {
+        :continuing => active = active.add(parcel.amount)
+        :nominated => retained = retained.add(parcel.amount)
+        :out => panic("an excluded proposal has passed on its votes")
+      }
+    } else {
+      exhausted = exhausted.add(parcel.amount)
+    }
+  }
+
+  Tally { per_vote: @per_vote, held, active, retained, exhausted, parcels: proof_only(@parcels) }
+}
+
+// Converts one of this tally's amounts from units to votes.
+pub fn Tally.in_votes(self, amount: Nat) -> Fraction { Fraction(amount, @per_vote) }
+
+pub fn Tally.votes(self, proposal: Position) -> Fraction { @in_votes(@held[proposal]) }
+
+// Returns the share of the proposal's votes that's above the quota, or none if it has no surplus.
+pub fn Tally.surplus_share(self, proposal: Position, quota: Fraction) -> Fraction? {
+  votes = @held[proposal].mul(quota.denominator)
+  surplus = try votes.checked_sub(quota.numerator.mul(@per_vote))
+  if surplus.is_zero() { none } else { Fraction(surplus, votes) }
+}
