@@ -1,0 +1,35 @@
+fn order_after(rankings: [Ranking], stages: [[u64; 3]]) -> Order {
+  var order = Order(rankings, 3)
+  for stage in stages { order.add_stage(stage.map(votes => Nat.from_u64(votes))) }
+  order
+}
+
+fn Order.strongest(self) -> Choice { @first_of(@strongest_first) }
+fn Order.weakest(self) -> Choice { @first_of(@strongest_first.reversed()) }
+
+fn tied(proposal: Position, rivals: [Position], settled_by: Tiebreak) -> Choice {
+  Choice { proposal, tie: Tie { rivals: copy rivals, settled_by } }
+}
+
+test "more votes come first, whatever happened earlier" {
+  order = order_after([], [[3, 2, 1], [3, 4, 5]])
+  expect order.strongest() == Choice { proposal: 2 }
+  expect order.weakest() == Choice { proposal: 0 }
+}
+
+test "a tie is settled by the latest stage at which the proposals differed" {
+  order = order_after([], [[2, 1, 0], [2, 3, 0], [4, 4, 0], [4, 4, 4]])
+  expect order.strongest() == tied(1, [0, 2], :earlier_stage(2))
+  expect order.weakest() == tied(2, [0, 1], :earlier_stage(3))
+}
+
+test "proposals that were always level are separated by later preferences" {
+  order = order_after([[0, 2, 1], [0, 2, 1]], [[2, 0, 0]])
+  expect order.weakest() == tied(1, [2], :later_preferences)
+}
+
+test "when nothing else separates them, the one that's listed first is stronger" {
+  order = order_after([[2], [1], [0]], [[1, 1, 1]])
+  expect order.strongest() == tied(0, [1, 2], :list_order)
+  expect order.weakest() == tied(2, [1, 0], :list_order)
+}
