@@ -47,6 +47,7 @@ pub type Refusal =
   | no_career_stage(proposal: Text)
   | voted_twice(reviewer: Text)
   | ranked_twice(reviewer: Text, proposal: Text)
+  | no_preferences
 
 pub Refusal is Shown {
   fn text(self) -> Text {
@@ -57,6 +58,7 @@ pub Refusal is Shown {
       :no_career_stage(proposal) => "the proposal \"{proposal}\" has no career stage"
       :voted_twice(reviewer) => "\"{reviewer}\" has more than one ballot"
       :ranked_twice(reviewer, proposal) => "\"{reviewer}\" ranks \"{proposal}\" more than once"
+      :no_preferences => "no ballot ranks a proposal that its reviewer may vote for"
     }
   }
 }
@@ -64,7 +66,7 @@ pub Refusal is Shown {
 // Reads an election from JSON. An unknown field is refused, since it may be a misspelled limit.
 pub fn Election.from_json(source: [u8]) -> Election { json.decode_strict<Election>(source) }
 
-// Fails with the first Refusal that applies.
+// Checks the names and the ballots, and fails with the first Refusal that it finds.
 pub fn Election.validate(self) {
   departments = declare(:department, @departments.map(group => group.name))
   career_stages = declare(:career_stage, @career_stages.map(group => group.name))
