@@ -33,6 +33,26 @@ pub Election is Json
 // A proposal's position in `Election.proposals`.
 pub type Position = Size
 
+// The two ways that proposals are grouped. A proposal is in at most one group of each.
+pub table Grouping | noun: Str {
+  department       | "department"
+  career_stage     | "career stage"
+}
+
+pub fn Election.groups(self, grouping: Grouping) -> [Group] {
+  match grouping {
+    :department => @departments
+    :career_stage => @career_stages
+  }
+}
+
+pub fn Proposal.is_in(self, grouping: Grouping, group: Group) -> Bool {
+  match grouping {
+    :department => @department == group.name
+    :career_stage => @career_stage is some(stage) and stage == group.name
+  }
+}
+
 pub table Subject | noun: Str {
   department      | "department"
   career_stage    | "career stage"
