@@ -6,6 +6,9 @@
   the office has to count again with fewer places.
 - **May a proposal that nobody ranked be nominated?** It may, if a reserved place needs it or no
   other proposal can take a place. The count then shows it nominated with no votes.
+- **Do full places outrank the committee's favorite?** They do. Where a department's cap and a
+  career stage's cap cross, a proposal that would use up both and leave a place empty is excluded,
+  however many votes it has.
 - **Which transferable vote?** The quota is the exact Droop quota, which has to be exceeded, since
   rounding it up distorts a small committee's vote. A surplus moves the same share of every ballot
   that the winner holds (weighted inclusive Gregory).
@@ -23,3 +26,14 @@
 5. No place is left empty that the caps would let a proposal take.
 6. Where no limit is in the way, reviewers who together hold more than so many quotas, and who put
    the same proposals first, get that many of them nominated.
+
+## Other rules that a user would notice
+- When reserved places compete, as many as possible are filled, none outranks another, and the votes
+  decide which goes unfilled. A cap wins over a larger reservation for the same group.
+- One nominee can fill a department's reserved place and a career stage's at once.
+- Winners are nominated one at a time, strongest first, and each surplus moves at once. So a surplus
+  can reach a proposal that's already over the quota.
+- A protected proposal keeps its votes, and has no place until it's nominated like any other.
+- A conflict only stops that reviewer's vote. Their later preferences move up.
+- A reviewer needn't vote, and a ballot may be empty. It can't rank two proposals equally.
+- An election in which no ballot has a usable preference is refused.

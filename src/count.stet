@@ -4,11 +4,13 @@ import ./ballots { is_free_of_conflict }
 import ./election { Election, Position, Refusal }
 import ./fraction { Fraction }
 import ./ledger { Ledger, Standing, Tally }
+import ./limits { FullGroup, Shortfall, lists_shortfalls, within_caps }
+import ./lookahead { Harm, Lookahead }
 import ./order { Choice, Order }
 
 pub data Outcome {
-  nominees: List<Position>,  // in the order that they were nominated
-  fillable_places: Size,
+  nominees: List<Position>,     // in the order that they were nominated
+  shortfalls: List<Shortfall>,  // the reserved places that couldn't be filled
   quota: Fraction,
   removed_preferences: Int,  // for conflicts of interest
   stages: List<Stage>,
@@ -21,7 +23,12 @@ pub type Event =
   | first_preferences
   | exceeded_quota(Choice, surplus_share: Fraction)
   | unopposed(Position)  // No more proposals were continuing than there were places left.
-  | eliminated(Choice)
+  | capped(List<Capped>)
+  | blocked(List<Harmful>)  // Nominating any of these would do harm, so they're excluded.
+  | eliminated(Choice, protected: List<Harmful>)  // Weaker ones stay, if excluding them would.
+
+pub data Capped { proposal: Position, by: FullGroup }
+pub data Harmful { proposal: Position, harm: Harm }
 
 // No part of any ballot is with a proposal that its reviewer has a conflict with.
 pub spec fn respects_conflicts(election: Election, tally: Tally) -> Bool {
@@ -43,15 +50,23 @@ pub fn run(election: Election) -> Outcome {
     every stage in result.stages { respects_conflicts(election, stage.tally) }
   }
 
+  claim if succeeds { within_caps(election, result.nominees) }
+  claim if succeeds { result.nominees.size <= election.places }
+  claim if succeeds {
+    lists_shortfalls(election, result.nominees, result.shortfalls)
+  }
+
   election.validate()
   rankings = ballots.without_conflicts(election)
   usable_ballots = rankings.count(ranking => not ranking.is_empty())
   if usable_ballots == 0 { fail Refusal.no_preferences }
 
-  places = min(election.places, election.proposals.size)
-  quota = Fraction.of(usable_ballots, places + 1)
   var ledger = Ledger(rankings, election.proposals.size)
   var order = Order(rankings, election.proposals.size)
+  lookahead = Lookahead(election)
+  places = lookahead.best(ledger.standings).places
+  rules = Rules { election, lookahead, places, quota: Fraction.of(usable_ballots, places + 1) }
+
   var nominees = List<Position>(), stages = List<Stage>()
   var event = Event.first_preferences
   loop {
@@ -60,25 +75,55 @@ pub fn run(election: Election) -> Outcome {
     stages.push(stage)
     if nominees.size == places { break }
 
-    event = next_event(stage, order, quota, places - nominees.size)
+    event = rules.next_event(stage, order, nominees)
     apply(edit ledger, event)
     if event.nominee() is some(nominee) { nominees.push(nominee) }
   }
 
   removed_preferences =
     election.ballots.sum(ballot => ballot.ranking.size) - rankings.sum(ranking => ranking.size)
-  Outcome { nominees, fillable_places: places, quota, removed_preferences, stages }
+  shortfalls = limits.shortfalls(election, nominees)
+  Outcome { nominees, shortfalls, quota: rules.quota, removed_preferences, stages }
 }
 
-fn next_event(stage: Stage, order: Order, quota: Fraction, places_left: Int) -> Event {
+// What stays the same throughout a count. `places` is how many the caps allow to be filled.
+type Rules { election: read Election, lookahead: Lookahead, places: Size, quota: Fraction }
+  where places <= election.places
+
+// Each event takes a proposal out of the running, and keeps a best list of nominees possible.
+fn Rules.next_event(self, stage: Stage, order: Order, nominees: [Position]) -> Event {
+  claim if result.nominee() is some(nominee) and within_caps(@election, nominees) {
+    within_caps(@election, nominees + [nominee])
+  }
+
   continuing = order.strongest_first.filter(proposal => stage.standings[proposal] is :continuing)
+  capped = continuing.filter_map(proposal => {
+    Capped { proposal, by: try limits.full_group(@election, nominees, proposal) }
+  })
+
+  if not capped.is_empty() { return :capped(capped) }
+
+  blocked = harmful_among(continuing, @lookahead.harms(stage.standings, :nominated))
+  if not blocked.is_empty() { return :blocked(blocked) }
+
   leader = order.first_of(continuing)
-  if stage.tally.surplus_share(leader.proposal, quota) is some(share) {
+  if stage.tally.surplus_share(leader.proposal, @quota) is some(share) {
     return :exceeded_quota(leader, share)
   }
 
-  if continuing.size == places_left { return :unopposed(leader.proposal) }
-  :eliminated(order.first_of(continuing.reversed()))
+  if nominees.size + continuing.size == @places { return :unopposed(leader.proposal) }
+  elimination(continuing.reversed(), order, @lookahead.harms(stage.standings, :out))
+}
+
+// Eliminates the weakest proposal that isn't needed.
+fn elimination(weakest_first: [Position], order: Order, harms: [Harm?]) -> Event {
+  choice = order.first_of(weakest_first.filter(proposal => harms[proposal] is none))
+  weaker = weakest_first.find(choice.proposal) else panic("the choice is one of the candidates")
+  :eliminated(choice, harmful_among(weakest_first[..weaker], harms))
+}
+
+fn harmful_among(proposals: [Position], harms: [Harm?]) -> List<Harmful> {
+  proposals.filter_map(proposal => Harmful { proposal, harm: try harms[proposal] })
 }
 
 fn apply(edit ledger: Ledger, event: Event) {
@@ -89,7 +134,9 @@ fn apply(edit ledger: Ledger, event: Event) {
       ledger.pass_on_surplus(choice.proposal, share)
     }
     :unopposed(proposal) => ledger.nominate(proposal)
-    :eliminated(choice) => ledger.exclude([choice.proposal])
+    :capped(capped) => ledger.exclude(capped.map(each => each.proposal))
+    :blocked(blocked) => ledger.exclude(blocked.map(each => each.proposal))
+    :eliminated(choice, _) => ledger.exclude([choice.proposal])
   }
 }
 
@@ -97,6 +144,6 @@ pub fn Event.nominee(self) -> Position? {
   match self {
     :exceeded_quota(choice, _) => choice.proposal
     :unopposed(proposal) => proposal
-    :first_preferences | :eliminated(_) => none
+    :first_preferences | :capped(_) | :blocked(_) | :eliminated(_, _) => none
   }
 }

@@ -27,13 +27,13 @@ test "a winner keeps the quota, and its surplus goes to later choices" {
 
 test "reaching the quota isn't enough, since one more proposal than there are places could" {
   outcome = run(election_of(1, ["A", "B"], ["1 A", "1 B A"]))
-  expect outcome.stages[1].event is :eliminated(choice) and choice.proposal == 1
+  expect outcome.stages[1].event is :eliminated(choice, _) and choice.proposal == 1
   expect outcome.nominees == [0]
 }
 
 test "the last proposals take the places that are left, even with no votes" {
   outcome = run(election_of(Int.max_value(), ["A", "B"], ["1 B"]))
-  expect outcome.fillable_places == 2 and outcome.nominees == [1, 0]
+  expect outcome.nominees == [1, 0]
   expect outcome.stages[2].event is :unopposed(0)
 }
 
@@ -58,4 +58,56 @@ test "an election without a usable preference, or with a bad ballot, isn't count
   expect run(election_of(1, [], ["1"])) fails :no_preferences
   expect run(election_of(1, ["A"], ["1 A"], conflicts: [("r1", "A")])) fails :no_preferences
   expect run(election_of(1, ["A"], ["1 B"])) fails :undeclared(:proposal, "B", _)
+}
+
+test "once a department is at its cap, its other proposals' votes move on" {
+  proposals = ["A law", "B law", "C art", "D art"]
+  ballots = ["5 A B D", "4 B D", "2 C", "1 D"]
+  expect nominees_of(election_of(2, proposals, ballots)) == "A B"
+
+  election = election_of(2, proposals, ballots, caps: [("law", 1)])
+  expect nominees_of(election) == "A D"
+  expect sheet_of(election)[..3] == ["5 4 2 1 | 0", "4 5 2 1 | 0", "4 0 2 6 | 0"]
+  expect run(election).stages[2].event is :capped([capped]) and capped.by.group.name == "law"
+}
+
+test "the weakest proposal isn't eliminated while a reserved place needs it" {
+  proposals = ["A law senior", "B law senior", "C art senior", "D art early"]
+  election = election_of(2, proposals, ["3 A", "3 B", "2 C B", "1 D"], reserved: [("early", 1)])
+  outcome = run(election)
+  expect outcome.stages[1].event is :eliminated(choice, protected)
+    and choice.proposal == 2
+    and protected == [Harmful { proposal: 3, harm: :costs_reserved_place }]
+  expect nominees_of(election) == "B D"
+  expect outcome.shortfalls == []
+}
+
+test "a favorite doesn't take the department's only place from a proposal that's needed" {
+  proposals = ["A law senior", "B law early", "C art senior", "D art senior"]
+  election =
+    election_of(2, proposals, ["9 A D", "2 C"], caps: [("law", 1)], reserved: [("early", 1)])
+  expect run(election).stages[1].event
+    is :blocked([Harmful { proposal: 0, harm: :costs_reserved_place }])
+  expect nominees_of(election) == "D B"
+}
+
+test "a reserved place that can't be filled is reported, and goes to open competition" {
+  proposals = ["A law senior", "B law senior", "C art early"]
+  election = election_of(3, proposals, ["3 A", "2 B"], reserved: [("early", 2)])
+  expect nominees_of(election) == "A B C"
+  expect run(election).shortfalls is [Shortfall { nominees: 1, proposals: 1, .. }]
+}
+
+test "the votes decide which of two reserved places goes unfilled" {
+  proposals = ["A law early", "B law middle"]
+  election = election_of(1, proposals, ["1 A", "2 B"], reserved: [("early", 1), ("middle", 1)])
+  expect nominees_of(election) == "B"
+  expect run(election).shortfalls.map(short => short.group.name) == ["early"]
+}
+
+test "caps may leave places empty, and the quota is for those that can be filled" {
+  election = election_of(4, ["A law", "B law"], ["2 A", "4 B"], caps: [("law", 1)])
+  expect nominees_of(election) == "B"
+  expect run(election).quota == Fraction.of(3, 1)
+  expect nominees_of(election_of(4, ["A law"], ["1 A"], caps: [("law", 0)])) == ""
 }
