@@ -1,0 +1,252 @@
+// Compares the count with a slow and obvious one, on random elections. The model gives each ballot
+// one weight, tries every list of nominees, and calls none of the library's code.
+import big { Integer }
+import random
+import ./count
+import ./election { Ballot, Conflict, Election, Group, Proposal }
+import ./ledger { Standing }
+
+// Small enough to try every list of nominees, and crowded enough that ties and limits often matter.
+fn random_election(seed: Int, has_limits: Bool = true) -> Election {
+  var rng = random.new(seed)
+  departments = random_groups(edit rng, "department", rng.below(3) + 1, has_limits)
+  career_stages = random_groups(edit rng, "stage", rng.below(4), has_limits)
+
+  var proposals = List<Proposal>()
+  for number in 0..=rng.below(7) {
+    department = departments[rng.below(departments.size)].name
+    career_stage = rng.choice(career_stages)?.name
+    proposals.push(Proposal { id: "P{number}", department, career_stage })
+  }
+
+  // The first ballot has a usable preference, so that the election isn't refused.
+  var ballots: List<Ballot> = [
+    Ballot { reviewer: "chair", ranking: [proposals[rng.below(proposals.size)].id] },
+  ]
+  var conflicts = List<Conflict>(), ids = proposals.map(proposal => proposal.id)
+  for number in 0..rng.below(14) {
+    reviewer = "r{number}"
+    if rng.chance(0.6) { rng.shuffle(edit ids) }
+    ballots.push(Ballot { reviewer, ranking: copy ids[..rng.below(ids.size + 1)] })
+    for id in ids {
+      if rng.chance(0.15) { conflicts.push(Conflict { reviewer, proposal: id }) }
+    }
+  }
+
+  reviewers = ballots.map(ballot => ballot.reviewer)
+  places = rng.below(4) + 1
+  Election { places, departments, career_stages, proposals, reviewers, conflicts, ballots }
+}
+
+fn random_groups(edit rng: random.Rng, prefix: Str, size: Int, has_limits: Bool) -> List<Group> {
+  var groups = List<Group>()
+  for number in 0..size {
+    var group = Group { name: "{prefix} {number}" }
+    if has_limits and rng.chance(0.5) { group.cap = [0, 1, 1, 1, 2, 2][rng.below(6)] }
+    if has_limits and rng.chance(0.4) { group.reserved = [1, 1, 2][rng.below(3)] }
+    groups.push(group)
+  }
+
+  groups
+}
+
+data Ratio { top: Integer, bottom: Integer }
+
+fn ratio(top: Int, bottom: Int = 1) -> Ratio {
+  reduced(Integer.from_int(top), Integer.from_int(bottom))
+}
+
+fn reduced(top: Integer, bottom: Integer) -> Ratio {
+  common = top.magnitude.gcd(bottom.magnitude).to_integer()
+  Ratio {
+    top: top.div_rounded(common, :half_even) else panic("the bottom isn't zero"),
+    bottom: bottom.div_rounded(common, :half_even) else panic("the bottom isn't zero"),
+  }
+}
+
+fn Ratio.plus(self, other: Ratio) -> Ratio {
+  reduced(@top.mul(other.bottom).add(other.top.mul(@bottom)), @bottom.mul(other.bottom))
+}
+
+fn Ratio.minus(self, other: Ratio) -> Ratio { @plus(Ratio { ..other, top: other.top.neg() }) }
+
+fn Ratio.times(self, other: Ratio) -> Ratio {
+  reduced(@top.mul(other.top), @bottom.mul(other.bottom))
+}
+
+fn Ratio.over(self, other: Ratio) -> Ratio {
+  reduced(@top.mul(other.bottom), @bottom.mul(other.top))
+}
+
+fn Ratio.is_above(self, other: Ratio) -> Bool { @minus(other).top.sign() > 0 }
+
+fn Ratio.written(self) -> Text {
+  if @bottom.to_int() == 1 { "{@top}" } else { "{@top}/{@bottom}" }
+}
+
+fn subsets(size: Int) -> List<List<Int>> {
+  var all: List<List<Int>> = [[]]
+  for item in 0..size { all += all.map(subset => subset + [item]) }
+  all
+}
+
+// Each group, with how many of the list's proposals are in it.
+fn group_sizes(election: Election, list: [Int]) -> List<(Group, Int)> {
+  chosen = list.map(at => election.proposals[at])
+  election.departments.map(group => (group, chosen.count(it => it.department == group.name)))
+    + election.career_stages.map(
+      group => (group, chosen.count(it => it.career_stage == group.name))
+    )
+}
+
+fn is_allowed(election: Election, list: [Int]) -> Bool {
+  list.size <= election.places
+    and group_sizes(election, list).all(((group, size)) => size <= (group.cap else size))
+}
+
+fn reserved_filled(election: Election, list: [Int]) -> Int {
+  group_sizes(election, list).sum(((group, size)) => min(size, group.reserved))
+}
+
+fn allowed_lists(election: Election) -> List<List<Int>> {
+  subsets(election.proposals.size).filter(list => is_allowed(election, list))
+}
+
+fn usable_rankings(election: Election) -> List<List<Int>> {
+  election.ballots.map(
+    ballot => ballot.ranking
+      .filter(id => not election.conflicts.has(Conflict {
+        reviewer: ballot.reviewer,
+        proposal: id,
+      }))
+      .map(id => Int(election.proposals.find_where(it => it.id == id) else panic("it's declared")))
+  )
+}
+
+type Model {
+  rankings: List<List<Int>>,
+  weights: List<Ratio>,
+  standings: List<Standing>,
+  kept: List<Ratio>,
+  lists: List<List<Int>>,  // the best lists of nominees that are still possible
+  sheet: List<List<Ratio>> = [],
+}
+
+fn Model.holder(self, ballot: Int) -> Int? {
+  @rankings[ballot].first_where(proposal => @standings[proposal] is :continuing)
+}
+
+fn Model.with_standing(self, standing: Standing) -> List<Int> {
+  var found = List<Int>()
+  for proposal, each in @standings {
+    if each == standing { found.push(proposal) }
+  }
+
+  found
+}
+
+fn Model.add_stage(edit self) {
+  var votes = @kept
+  for ballot, weight in @weights {
+    if @holder(ballot) is some(holder) { votes[holder] = votes[holder].plus(weight) }
+  }
+
+  @sheet.push(votes)
+}
+
+fn Model.is_stronger(self, a: Int, b: Int) -> Bool {
+  for votes in reverse @sheet {
+    if votes[a] != votes[b] { return votes[a].is_above(votes[b]) }
+  }
+
+  for rank in 0..@standings.size {
+    lead = @rankings.count(it => it.get(rank) == a) - @rankings.count(it => it.get(rank) == b)
+    if lead != 0 { return lead > 0 }
+  }
+
+  a < b
+}
+
+fn Model.exclude(edit self, proposals: [Int]) {
+  for proposal in proposals { @standings[proposal] = :out }
+  @lists.retain(list => not list.any(proposal => proposals.has(proposal)))
+}
+
+fn Model.nominate(edit self, proposal: Int, kept: Ratio) {
+  votes = @sheet[@sheet.size - 1][proposal]
+  for ballot in 0..@weights.size {
+    if @holder(ballot) == proposal and votes != ratio(0) {
+      @weights[ballot] = @weights[ballot].times(votes.minus(kept).over(votes))
+    }
+  }
+
+  @standings[proposal] = :nominated
+  @kept[proposal] = kept
+  @lists.retain(list => list.has(proposal))
+}
+
+fn model_count(election: Election) -> Model {
+  rankings = usable_rankings(election)
+  allowed = allowed_lists(election)
+  best = allowed.map(list => (reserved_filled(election, list), list.size)).max()
+    else panic("[] is allowed")
+  places = best.1
+  quota = ratio(rankings.count(ranking => ranking.size > 0), places + 1)
+  var model = Model {
+    weights: List.filled(rankings.size, ratio(1)),
+    rankings,
+    standings: List.filled(election.proposals.size, Standing.continuing),
+    kept: List.filled(election.proposals.size, ratio(0)),
+    lists: allowed.filter(list => (reserved_filled(election, list), list.size) == best),
+  }
+
+  loop {
+    model.add_stage()
+    nominees = model.with_standing(:nominated)
+    if nominees.size == places { return model }
+
+    var continuing = model.with_standing(:continuing)
+    continuing.sort_with((a, b) => model.is_stronger(a, b))
+    capped = continuing.filter(proposal => not is_allowed(election, nominees + [proposal]))
+    hopeless = continuing.filter(proposal => not model.lists.any(list => list.has(proposal)))
+    spare = continuing.filter(proposal => not model.lists.all(list => list.has(proposal)))
+    votes = model.sheet[model.sheet.size - 1][continuing[0]]
+    if capped.size > 0 {
+      model.exclude(capped)
+    } else if hopeless.size > 0 {
+      model.exclude(hopeless)
+    } else if votes.is_above(quota) {
+      model.nominate(continuing[0], quota)
+    } else if spare.last() is some(weakest) {
+      model.exclude([weakest])
+    } else {
+      model.nominate(continuing[0], votes)
+    }
+  }
+}
+
+test "every stage of the count agrees with the model" {
+  election = random_election(each(0..3000))
+  outcome = count.run(election)
+  model = model_count(election)
+  expect outcome.stages.map(stage => stage.tally.held.map(it => "{stage.tally.in_votes(it)}"))
+    == model.sheet.map(votes => votes.map(it => it.written()))
+  expect outcome.stages.last()?.standings == model.standings
+  expect outcome.nominees.map(nominee => Int(nominee)).sorted() == model.with_standing(:nominated)
+
+  for at, stage in outcome.stages {
+    var active = ratio(0), retained = ratio(0)
+    for proposal, votes in model.sheet[at] {
+      if stage.standings[proposal] is :nominated {
+        retained = retained.plus(votes)
+      } else {
+        active = active.plus(votes)
+      }
+    }
+
+    exhausted = ratio(election.ballots.size).minus(active).minus(retained)
+    tally = stage.tally
+    expect [tally.active, tally.retained, tally.exhausted].map(it => "{tally.in_votes(it)}")
+      == [active, retained, exhausted].map(it => it.written())
+  }
+}
