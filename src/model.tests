@@ -250,3 +250,69 @@ test "every stage of the count agrees with the model" {
       == [active, retained, exhausted].map(it => it.written())
   }
 }
+
+// The tests below judge only the result, so they'd catch a rule that the model has wrong too.
+
+fn nominees_of(election: Election) -> List<Int> {
+  count.run(election).nominees.map(nominee => Int(nominee))
+}
+
+test "no list within the caps fills more places, or more reserved places" {
+  election = random_election(each(3000..6000))
+  nominees = nominees_of(election)
+  expect Set.of(nominees).size == nominees.size
+  expect is_allowed(election, nominees)
+  for list in allowed_lists(election) {
+    expect list.size <= nominees.size
+    expect reserved_filled(election, list) <= reserved_filled(election, nominees)
+  }
+}
+
+test "each reserved place is either filled or reported" {
+  election = random_election(each(6000..7000))
+  outcome = count.run(election)
+  reserved = (election.departments + election.career_stages).sum(group => group.reserved)
+  reported = outcome.shortfalls.sum(short => short.group.reserved - short.nominees)
+  expect reserved_filled(election, nominees_of(election)) + reported == reserved
+}
+
+test "a reviewer changes nothing by putting their conflicts first" {
+  election = random_election(each(7000..8000))
+  var biased = copy election
+  for conflict in election.conflicts {
+    for edit ballot in biased.ballots {
+      if ballot.reviewer != conflict.reviewer { continue }
+      ballot.ranking = [conflict.proposal] + ballot.ranking.filter(id => id != conflict.proposal)
+    }
+  }
+
+  expect count.run(biased).stages.map(stage => stage.tally.held)
+    == count.run(election).stages.map(stage => stage.tally.held)
+}
+
+test "without limits, reviewers who put the same proposals first get their share of the places" {
+  election = random_election(each(8000..10_000), has_limits: false)
+  nominees = nominees_of(election)
+  rankings = usable_rankings(election).filter(ranking => ranking.size > 0)
+  for favorites in subsets(election.proposals.size) {
+    supporters =
+      rankings.count(ranking => ranking.first_items(favorites.size).sorted() == favorites)
+    won = favorites.count(favorite => nominees.has(favorite))
+
+    // If one of their favorites lost, they can't have had more quotas than would pay for it too.
+    if won < favorites.size {
+      expect supporters * (election.places + 1) <= (won + 1) * rankings.size
+    }
+  }
+}
+
+test "the random elections reach every kind of event" {
+  events = List
+    .filled_by(300, seed => count.run(random_election(seed)))
+    .flat_map(outcome => outcome.stages.map(stage => stage.event))
+  expect events.any(event => event is :exceeded_quota(choice, _) and choice.tie is not none)
+  expect events.any(event => event is :unopposed(_))
+  expect events.any(event => event is :capped(_))
+  expect events.any(event => event is :blocked(_))
+  expect events.any(event => event is :eliminated(_, protected) and protected.size > 0)
+}
