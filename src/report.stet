@@ -1,0 +1,152 @@
+// Publishes the nominees and the full count as text. It shows totals only, and never says how a
+// reviewer voted.
+import printf
+import unicode
+import ./count { Event, Outcome, Stage }
+import ./election { Election, Position }
+import ./ledger { Tally }
+import ./limits { Shortfall }
+import ./lookahead { Harm }
+import ./order { Choice }
+
+// The outcome has to come from this election.
+pub fn text(election: Election, outcome: Outcome) -> Text {
+  var sections: List<Text> = [nominees(election, outcome), basis(election, outcome)]
+  for at in 0..outcome.stages.size { sections.push(stage_section(election, outcome.stages, at)) }
+  sections.join("\n")
+}
+
+fn nominees(election: Election, outcome: Outcome) -> Text {
+  rows = outcome.nominees.map(nominee => {
+    proposal = election.proposals[nominee]
+    row([proposal.id, proposal.title, proposal.department, proposal.career_stage else ""])
+  })
+
+  var section = line("Nominees: {outcome.nominees.size} for {places(election.places)}")
+  section.add(unicode.format_table(rows, []))
+  empty = election.places - outcome.nominees.size
+  if empty > 0 {
+    section.add(line("Left empty: {places(empty)}, for want of proposals within the caps."))
+  }
+
+  for shortfall in outcome.shortfalls { section.add(line(describe_shortfall(shortfall))) }
+  section
+}
+
+fn describe_shortfall(shortfall: Shortfall) -> Text {
+  group = shortfall.group
+  reason = if group.cap == shortfall.nominees {
+    "Its cap is {shortfall.nominees}."
+  } else if shortfall.proposals == shortfall.nominees {
+    "It has {shortfall.proposals.with_noun("proposal", "proposals")}."
+  } else {
+    "The other limits and the number of places leave no room for more."
+  }
+
+  "Unfilled: {group.reserved - shortfall.nominees} of {places(group.reserved)} reserved for the "
+    + "{shortfall.grouping.noun} {group.name}. {reason}"
+}
+
+fn basis(election: Election, outcome: Outcome) -> Text {
+  line("Ballots cast: {election.ballots.size}")
+    + line("Preferences removed for conflicts of interest: {outcome.removed_preferences}")
+    + line("Quota to exceed: {outcome.quota.mixed()}")
+}
+
+fn stage_section(election: Election, stages: [Stage], at: Size) -> Text {
+  stage = stages[at]
+  var section = line("Stage {at + 1}. {describe_event(election, stage.event)}")
+  for note in notes(election, stage.event) { section.add(line("  {note}")) }
+
+  previous = stages.get(at - 1)
+  if previous is some(before) and has_same_votes(before.tally, stage.tally) {
+    section.add(line("  No votes move."))
+  } else {
+    section.add(votes_table(election, stage, previous?.tally))
+  }
+
+  tally = stage.tally
+  section + line(
+    "  Active {tally.in_votes(tally.active).mixed()}"
+      + " + retained {tally.in_votes(tally.retained).mixed()}"
+      + " + exhausted {tally.in_votes(tally.exhausted).mixed()} = {election.ballots.size}"
+  )
+}
+
+fn has_same_votes(a: Tally, b: Tally) -> Bool { a.per_vote == b.per_vote and a.held == b.held }
+
+// Returns one sentence that says what happened.
+pub fn describe_event(election: Election, event: Event) -> Text {
+  match event {
+    :first_preferences => "First preferences."
+    :exceeded_quota(choice, share) => "{id(election, choice.proposal)} exceeds the quota and is nominated, passing on {share} of its votes."
+    :unopposed(proposal) =>
+      "{id(election, proposal)} is nominated, as there's a place for every proposal that's left."
+    :capped(capped) => "Excluded by a cap: {ids(election, capped.map(each => each.proposal))}."
+    :blocked(blocked) =>
+      "Excluded to make room: {ids(election, blocked.map(each => each.proposal))}."
+    :eliminated(choice, _) => "{id(election, choice.proposal)} is eliminated."
+  }
+}
+
+// Returns the reasons behind an event, a sentence for each.
+pub fn notes(election: Election, event: Event) -> List<Text> {
+  match event {
+    :first_preferences | :unopposed(_) => []
+    :exceeded_quota(choice, _) => tie_notes(election, choice)
+    :capped(capped) => capped.map(
+      each => "{id(election, each.proposal)}: the {each.by.grouping.noun} {each.by.group.name} is at its cap."
+    )
+    :blocked(blocked) => blocked.map(
+      each => "{id(election, each.proposal)}: nominating it would {consequence(each.harm)}."
+    )
+    :eliminated(choice, protected) => protected.map(
+      each => "{id(election, each.proposal)} is protected: eliminating it would {consequence(each.harm)}."
+    ) + tie_notes(election, choice)
+  }
+}
+
+table consequence(harm: Harm) -> Str {
+  :costs_reserved_place => "leave a reserved place unfilled"
+  :leaves_place_empty   => "leave a place empty"
+}
+
+fn tie_notes(election: Election, choice: Choice) -> List<Text> {
+  tie = choice.tie else return []
+  rule: Text = match tie.settled_by {
+    :earlier_stage(number) => "the votes at stage {number}"
+    :later_preferences => "later preferences"
+    :list_order => "the order of the list of proposals"
+  }
+
+  ["Its tie with {ids(election, tie.rivals.sorted())} was settled by {rule}."]
+}
+
+// A proposal that's out has a row only at the stage when its votes leave.
+fn votes_table(election: Election, stage: Stage, before: read Tally?) -> Text {
+  var rows = List<List<Text>>()
+  for proposal, standing in stage.standings {
+    votes = stage.tally.votes(proposal)
+    was = before.map(tally => tally.votes(proposal)) else votes
+    if standing is :out and was == votes { continue }
+    change: Text = if was == votes { "" } else { "was {was.mixed()}" }
+    status = if standing is :continuing { "" } else { standing.name }
+    rows.push(row([id(election, proposal), votes.mixed(), change, status]))
+  }
+
+  unicode.format_table(rows, [])
+}
+
+// An empty first cell indents the row.
+fn row(cells: [Str]) -> List<Text> { [""] + cells.map(cell => "{cell}") }
+
+// A name can't add a line to the report, or send commands to a terminal.
+fn line(words: Str) -> Text { printf.replace_control_chars(words) + "\n" }
+
+fn id(election: Election, proposal: Position) -> Str { election.proposals[proposal].id }
+
+fn ids(election: Election, proposals: [Position]) -> Text {
+  proposals.map(proposal => id(election, proposal)).join(", ")
+}
+
+fn places(number: Int) -> Text { number.with_noun("place", "places") }

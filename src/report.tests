@@ -1,0 +1,94 @@
+import ./count
+import ./election { Group }
+import ./samples { election_of }
+
+fn report_of(election: Election) -> Text { text(election, count.run(election)) }
+
+test "the whole report of a small count" {
+  proposals = ["A law senior", "B law senior", "C art senior", "D art early"]
+  ballots = ["5 A B C", "1 A", "1 B", "1 C D"]
+  election = election_of(2, proposals, ballots, conflicts: [("r1", "C")], caps: [("law", 1)])
+  expect report_of(election) == `
+    Nominees: 2 for 2 places
+      A    law  senior
+      C    art  senior
+
+    Ballots cast: 8
+    Preferences removed for conflicts of interest: 1
+    Quota to exceed: 2 2/3
+
+    Stage 1. First preferences.
+      A  6
+      B  1
+      C  1
+      D  0
+      Active 8 + retained 0 + exhausted 0 = 8
+
+    Stage 2. A exceeds the quota and is nominated, passing on 5/9 of its votes.
+      A  2 2/3  was 6  nominated
+      B  3 7/9  was 1
+      C  1
+      D  0
+      Active 4 7/9 + retained 2 2/3 + exhausted 5/9 = 8
+
+    Stage 3. Excluded by a cap: B.
+      B: the department law is at its cap.
+      A  2 2/3             nominated
+      B  0      was 3 7/9  out
+      C  3 2/9  was 1
+      D  0
+      Active 3 2/9 + retained 2 2/3 + exhausted 2 1/9 = 8
+
+    Stage 4. C exceeds the quota and is nominated, passing on 5/29 of its votes.
+      A  2 2/3             nominated
+      C  2 2/3  was 3 2/9  nominated
+      D  5/29   was 0
+      Active 5/29 + retained 5 1/3 + exhausted 2 43/87 = 8
+
+    `
+}
+
+test "an unfilled reserved place is reported with its reason" {
+  proposals = ["A law early", "B law early", "C art senior"]
+  (capped, cap, reserved, expected) = each(
+    ("art", 1, 3, "1 of 3 places reserved for the career stage early. It has 2 proposals."),
+    ("early", 1, 2, "1 of 2 places reserved for the career stage early. Its cap is 1."),
+    ("law", 0, 1, "1 of 1 place reserved for the career stage early. The other limits"),
+  )
+  election =
+    election_of(3, proposals, ["1 C"], caps: [(capped, cap)], reserved: [("early", reserved)])
+  expect report_of(election).contains("\nUnfilled: {expected}")
+}
+
+test "an empty place is reported" {
+  expect report_of(election_of(3, ["A"], ["1 A"])).contains("\nLeft empty: 2 places")
+}
+
+test "the report says why a proposal was protected or excluded" {
+  proposals = ["A law senior", "B law early", "C art senior", "D art senior"]
+  ballots = ["2 A", "1 C", "1 D"]
+  report =
+    report_of(election_of(2, proposals, ballots, caps: [("law", 1)], reserved: [("early", 1)]))
+  expect report.contains(`
+    Stage 2. Excluded to make room: A.
+      A: nominating it would leave a reserved place unfilled.
+    `)
+  expect report.contains(`
+    Stage 3. D is eliminated.
+      B is protected: eliminating it would leave a reserved place unfilled.
+      Its tie with C was settled by the order of the list of proposals.
+    `)
+  expect report.contains("B is nominated, as there's a place for every proposal that's left.")
+}
+
+test "a name or a title can't forge a line" {
+  var election = election_of(1, ["A"], ["1 A"])
+  election.proposals[0].title = "x\nForged"
+  election.departments.push(Group { name: "y\nForged", reserved: 1 })
+  expect report_of(election).count("Forged") == 2
+  expect not report_of(election).contains("\nForged")
+}
+
+test "a surplus that's all exhausted is still shown as a move" {
+  expect not report_of(election_of(1, ["A"], ["2 A"])).contains("No votes move")
+}
