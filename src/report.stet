@@ -76,7 +76,7 @@ fn stage_section(election: Election, stages: [Stage], at: Size) -> Text {
 fn has_same_votes(a: Tally, b: Tally) -> Bool { a.per_vote == b.per_vote and a.held == b.held }
 
 // Returns one sentence that says what happened.
-pub fn describe_event(election: Election, event: Event) -> Text {
+fn describe_event(election: Election, event: Event) -> Text {
   match event {
     :first_preferences => "First preferences."
     :exceeded_quota(choice, share) => "{id(election, choice.proposal)} exceeds the quota and is nominated, passing on {share} of its votes."
@@ -90,7 +90,7 @@ pub fn describe_event(election: Election, event: Event) -> Text {
 }
 
 // Returns the reasons behind an event, a sentence for each.
-pub fn notes(election: Election, event: Event) -> List<Text> {
+fn notes(election: Election, event: Event) -> List<Text> {
   match event {
     :first_preferences | :unopposed(_) => []
     :exceeded_quota(choice, _) => tie_notes(election, choice)
@@ -127,7 +127,7 @@ fn votes_table(election: Election, stage: Stage, before: read Tally?) -> Text {
   var rows = List<List<Text>>()
   for proposal, standing in stage.standings {
     votes = stage.tally.votes(proposal)
-    was = before.map(tally => tally.votes(proposal)) else votes
+    was = (before else stage.tally).votes(proposal)
     if standing is :out and was == votes { continue }
     change: Text = if was == votes { "" } else { "was {was.mixed()}" }
     status = if standing is :continuing { "" } else { standing.name }
