@@ -33,10 +33,12 @@ fn divide_exactly(number: Nat, divisor: Nat) -> Nat {
   division.quotient
 }
 
+pub fn Fraction.is_whole(self) -> Bool { @denominator == Nat.from_u64(1) }
+
 // Writes "7/3", or "2" for a whole number.
 pub Fraction is Shown {
   fn text(self) -> Text {
-    if @denominator == Nat.from_u64(1) { "{@numerator}" } else { "{@numerator}/{@denominator}" }
+    if @is_whole() { "{@numerator}" } else { "{@numerator}/{@denominator}" }
   }
 }
 
@@ -45,4 +47,12 @@ pub fn Fraction.mixed(self) -> Text {
   parts = @numerator.div_rem(@denominator) else panic("a denominator isn't zero")
   if parts.quotient.is_zero() or parts.remainder.is_zero() { return "{self}" }
   "{parts.quotient} {parts.remainder}/{@denominator}"
+}
+
+// Writes "2.333". This is rounded, so it's only for display.
+pub fn Fraction.to_three_places(self) -> Text {
+  scaled = @numerator.to_integer().mul_int(1000).div_rounded(@denominator.to_integer(), :half_even)
+  thousandths = scaled else panic("a denominator isn't zero")
+  digits = "{thousandths}".pad_start(4, '0')
+  "{digits[..digits.size - 3]}.{digits[digits.size - 3..]}"
 }

@@ -16,3 +16,8 @@ test "equal values are equal fractions, however large their terms" (
   scaled = Fraction(Nat.from_u64(numerator).mul(factor), Nat.from_u64(u64(bottom)).mul(factor))
   expect scaled == Fraction.of(numerator, bottom)
 }
+
+expect Fraction.of(0, 1).to_three_places() == "0.000"
+expect Fraction.of(2, 30).to_three_places() == "0.067"
+expect Fraction.of(37, 3).to_three_places() == "12.333"
+expect Fraction.of(19_999, 10_000).to_three_places() == "2.000"

@@ -129,12 +129,13 @@ fn votes_table(election: Election, stage: Stage, before: read Tally?) -> Text {
     votes = stage.tally.votes(proposal)
     was = (before else stage.tally).votes(proposal)
     if standing is :out and was == votes { continue }
-    change: Text = if was == votes { "" } else { "was {was.mixed()}" }
+    change: Text = if was == votes { "" } else { "was {was.to_three_places()}" }
     status = if standing is :continuing { "" } else { standing.name }
-    rows.push(row([id(election, proposal), votes.mixed(), change, status]))
+    exact: Text = if votes.is_whole() { "" } else { "exactly {votes.mixed()}" }
+    rows.push(row([id(election, proposal), votes.to_three_places(), change, status, exact]))
   }
 
-  unicode.format_table(rows, [])
+  unicode.format_table(rows, [:left, :left, :right])
 }
 
 // An empty first cell indents the row.

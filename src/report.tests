@@ -18,31 +18,31 @@ test "the whole report of a small count" {
     Quota to exceed: 2 2/3
 
     Stage 1. First preferences.
-      A  6
-      B  1
-      C  1
-      D  0
+      A  6.000
+      B  1.000
+      C  1.000
+      D  0.000
       Active 8 + retained 0 + exhausted 0 = 8
 
     Stage 2. A exceeds the quota and is nominated, passing on 5/9 of its votes.
-      A  2 2/3  was 6  nominated
-      B  3 7/9  was 1
-      C  1
-      D  0
+      A  2.667  was 6.000  nominated  exactly 2 2/3
+      B  3.778  was 1.000             exactly 3 7/9
+      C  1.000
+      D  0.000
       Active 4 7/9 + retained 2 2/3 + exhausted 5/9 = 8
 
     Stage 3. Excluded by a cap: B.
       B: the department law is at its cap.
-      A  2 2/3             nominated
-      B  0      was 3 7/9  out
-      C  3 2/9  was 1
-      D  0
+      A  2.667             nominated  exactly 2 2/3
+      B  0.000  was 3.778  out
+      C  3.222  was 1.000             exactly 3 2/9
+      D  0.000
       Active 3 2/9 + retained 2 2/3 + exhausted 2 1/9 = 8
 
     Stage 4. C exceeds the quota and is nominated, passing on 5/29 of its votes.
-      A  2 2/3             nominated
-      C  2 2/3  was 3 2/9  nominated
-      D  5/29   was 0
+      A  2.667             nominated  exactly 2 2/3
+      C  2.667  was 3.222  nominated  exactly 2 2/3
+      D  0.172  was 0.000             exactly 5/29
       Active 5/29 + retained 5 1/3 + exhausted 2 43/87 = 8
 
     `
