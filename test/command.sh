@@ -1,0 +1,51 @@
+#!/bin/sh
+# Runs the built program, $PROGRAM, on the example and on a far larger election.
+set -eu
+example="$(dirname "$0")/../examples/nineteen-teams.json"
+
+fail() {
+  echo "$1"
+  exit 1
+}
+
+"$PROGRAM" - < "$example" > report
+nominees=$(sed -n '2,5p' report | awk '{ printf "%s ", $1 }')
+[ "$nominees" = "P01 P05 P11 P17 " ] || fail "unexpected nominees: $nominees"
+
+code=0
+"$PROGRAM" missing.json 2> error || code=$?
+[ "$code" = 2 ] || fail "a missing file ended with $code"
+
+# 200 proposals from 20 departments, each capped at one. All 2,000 reviewers rank P1 first, but have
+# a conflict with it. P200 is the only early-career proposal, and nobody ranks it.
+awk 'BEGIN {
+  srand(1)
+  printf "{\"places\": 4, \"departments\": ["
+  for (d = 0; d < 20; d++) printf "%s{\"name\": \"D%d\", \"cap\": 1}", d ? "," : "", d
+  printf "], \"career_stages\": [{\"name\": \"early\", \"reserved\": 2}, {\"name\": \"senior\"}]"
+  printf ", \"proposals\": ["
+  for (p = 1; p <= 200; p++) {
+    printf "%s{\"id\": \"P%d\", \"department\": \"D%d\"", (p > 1 ? "," : ""), p, p % 20
+    printf ", \"career_stage\": \"%s\"}", p == 200 ? "early" : "senior"
+  }
+  printf "], \"reviewers\": ["
+  for (r = 0; r < 2000; r++) printf "%s\"R%d\"", r ? "," : "", r
+  printf "], \"conflicts\": ["
+  for (r = 0; r < 2000; r++) printf "%s{\"reviewer\": \"R%d\", \"proposal\": \"P1\"}", r ? "," : "", r
+  printf "], \"ballots\": ["
+  for (r = 0; r < 2000; r++) {
+    printf "%s{\"reviewer\": \"R%d\", \"ranking\": [\"P1\"", r ? "," : "", r
+    first = int(rand() * rand() * 198)
+    for (p = 0; p < 198; p++) printf ",\"P%d\"", 2 + (first + p) % 198
+    printf "]}"
+  }
+  print "]}"
+}' > large.json
+
+"$PROGRAM" large.json > report
+sed -n '2,5p' report > nominees
+[ "$(awk '{ print $2 }' nominees | sort -u | wc -l)" -eq 4 ] || fail "not four departments"
+grep -q '^  P200 ' nominees || fail "the reserved place wasn't filled"
+grep -q '^Unfilled: 1 of 2 places reserved' report || fail "the unfillable place wasn't reported"
+grep -q '^Preferences removed for conflicts of interest: 2000$' report || fail "conflicts were missed"
+[ "$(awk '$1 == "P1" && $2 ~ /^[0-9]/ { print $2 }' report | sort -u)" = 0.000 ] || fail "P1 got votes"
