@@ -73,8 +73,8 @@ Proved of every outcome that `count.run` returns:
 
 - At every stage, the active, retained and exhausted votes add up exactly to the ballots cast, and
   the proposals' votes add up to the active and retained ones.
-- At every stage, each proposal's votes come only from ballots whose reviewers declared no conflict
-  with it.
+- At every stage, the parts of each ballot add up to one vote, and each proposal's votes come only
+  from ballots whose reviewers declared no conflict with it.
 - No department or career stage has more nominees than its cap.
 - Every department or career stage that's short of its reserved places is listed, with the number
   of nominees that it has, and no group that has enough is listed.

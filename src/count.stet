@@ -3,7 +3,7 @@
 import ./ballots { is_free_of_conflict }
 import ./election { Election, Position, Refusal }
 import ./fraction { Fraction }
-import ./ledger { Ledger, Standing, Tally }
+import ./ledger { Ledger, Standing, Tally, one_vote_each }
 import ./limits { FullGroup, Shortfall, lists_shortfalls, within_caps }
 import ./lookahead { Harm, Lookahead }
 import ./order { Choice, Order }
@@ -48,6 +48,12 @@ pub fn run(election: Election) -> Outcome {
 
   claim if succeeds {
     every stage in result.stages { respects_conflicts(election, stage.tally) }
+  }
+
+  claim if succeeds {
+    every stage in result.stages {
+      one_vote_each(stage.tally.parcels, election.ballots.size, stage.tally.per_vote.value())
+    }
   }
 
   claim if succeeds { within_caps(election, result.nominees) }

@@ -21,6 +21,7 @@ pub type Ledger {
   claim @per_vote.value() > 0
   claim total(@parcels) == @rankings.size * @per_vote.value()
   claim follow_rankings(@parcels, @rankings)
+  claim one_vote_each(@parcels, @rankings.size, @per_vote.value())
 
 // The votes at one moment, in units.
 pub type Tally {
@@ -43,6 +44,15 @@ pub spec fn held_by(parcels: [Parcel], proposal: Int) -> Int {
   })
 }
 
+spec fn cast_by(parcels: [Parcel], ballot: Int) -> Int {
+  parcels.sum(parcel => if parcel.ballot == ballot { parcel.amount.value() } else { 0 })
+}
+
+// The parts of each ballot add up to one vote, so none of it can pass as another reviewer's.
+pub spec fn one_vote_each(parcels: [Parcel], ballots: Int, per_vote: Int) -> Bool {
+  every ballot in 0..ballots { cast_by(parcels, ballot) == per_vote }
+}
+
 // Each parcel is exhausted, or is with a proposal that its ballot ranks.
 pub spec fn follow_rankings(parcels: [Parcel], rankings: [Ranking]) -> Bool {
   every parcel in parcels {
@@ -61,6 +71,10 @@ pub fn Ledger.new(take rankings: List<Ranking>, proposal_count: Size) -> Ledger 
 
   var parcels = List<Parcel>()
   for ballot, ranking in rankings {
+    invariant every other in 0..rankings.size {
+      cast_by(parcels, other) == if other < ballot { 1 } else { 0 }
+    }
+
     parcels.push(Parcel { ballot, holder: ranking.first(), amount: Nat.from_u64(1) })
   }
 
@@ -88,6 +102,9 @@ pub fn Ledger.pass_on_surplus(edit self, nominee: Position, share: Fraction) {
   var parcels = List<Parcel>()
   for at, parcel in @parcels {
     invariant total(parcels) == total(@parcels[..at]) * share.denominator.value()
+    invariant every ballot in 0..@rankings.size {
+      cast_by(parcels, ballot) == cast_by(@parcels[..at], ballot) * share.denominator.value()
+    }
 
     if parcel.holder == nominee {
       parcels.push(Parcel { ..parcel, amount: parcel.amount.mul(kept) })
@@ -113,6 +130,7 @@ fn next_choice(ranking: [Position], standings: [Standing]) -> Position? {
 pub fn Ledger.tally(self) -> Tally {
   claim result.accounts_for(@rankings.size)
   claim follow_rankings(result.parcels, @rankings)
+  claim one_vote_each(result.parcels, @rankings.size, result.per_vote.value())
 
   var held = List.filled(@standings.size, Nat.zero())
   var active = Nat.zero(), retained = Nat.zero(), exhausted = Nat.zero()
