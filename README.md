@@ -79,6 +79,8 @@ Proved of every outcome that `count.run` returns:
 - Every department or career stage that's short of its reserved places is listed, with the number
   of nominees that it has, and no group that has enough is listed.
 
+Also proved: removing conflicts drops just the conflicted preferences, and keeps the rest in order.
+
 Checked on every call: there are no more nominees than places, and reducing a fraction to its lowest
 terms leaves its value alone.
 

@@ -1,5 +1,5 @@
 // Turns the ballots as they were cast into the rankings that are counted.
-import ./election { Ballot, Conflict, Election, Position }
+import ./election { Ballot, Conflict, Election, Name, Position }
 
 // Proposals, best first.
 pub type Ranking = List<Position>
@@ -11,10 +11,35 @@ pub spec fn is_free_of_conflict(election: Election, ballot: Ballot, proposal: In
   }
 }
 
+spec fn has_conflict(election: Election, reviewer: Name, id: Name) -> Bool {
+  any conflict in election.conflicts { conflict.reviewer == reviewer and conflict.proposal == id }
+}
+
+// All of the ids that the reviewer has no conflict with, in the order that they were written.
+spec fn usable(election: Election, reviewer: Name, ids: [Name]) -> [Name] {
+  ids.filter(id => not has_conflict(election, reviewer, id))
+}
+
+// The ranking has the proposals with these ids, in the same order.
+spec fn has_ids(election: Election, ranking: [Position], ids: [Name]) -> Bool {
+  ranking.size == ids.size and every rank, proposal in ranking {
+    proposal < election.proposals.size and election.proposals[proposal].id == ids[rank]
+  }
+}
+
+// Each ranking is its ballot with the conflicts struck out, and with nothing else changed.
+spec fn match_ballots(election: Election, rankings: [Ranking]) -> Bool {
+  every at, ranking in rankings {
+    election.ballots.get(at) is some(ballot)
+      and has_ids(election, ranking, usable(election, ballot.reviewer, ballot.ranking))
+  }
+}
+
 // Returns a ranking for each ballot of a validated election. A preference for a proposal that the
 // reviewer has a conflict with is removed, and the later ones move up.
 pub fn without_conflicts(election: Election) -> List<Ranking> {
   claim result.size == election.ballots.size
+  claim match_ballots(election, result)
   claim every at, ranking in result {
     every proposal in ranking {
       is_free_of_conflict(election, election.ballots[at], proposal)
@@ -22,15 +47,29 @@ pub fn without_conflicts(election: Election) -> List<Ranking> {
   }
 
   var positions = Map<Text, Position>()
-  for position, proposal in election.proposals { positions[proposal.id] = position }
+  for position, proposal in election.proposals {
+    invariant every id, at in positions { at < position and election.proposals[at].id == id }
+
+    positions[proposal.id] = position
+  }
+
   conflicts = Set.of(election.conflicts)
 
   var rankings = List<Ranking>()
   for ballot in election.ballots {
+    invariant match_ballots(election, rankings)
+
     var ranking = Ranking()
-    for id in ballot.ranking {
+    for rank, id in ballot.ranking {
+      invariant has_ids(
+        election,
+        ranking,
+        usable(election, ballot.reviewer, ballot.ranking[..rank]),
+      )
+
       position = positions.get(id) else panic("a validated ballot ranks only declared proposals")
       conflict = Conflict { reviewer: ballot.reviewer, proposal: election.proposals[position].id }
+      prove conflicts.has(conflict) == has_conflict(election, ballot.reviewer, id)
       if not conflicts.has(conflict) { ranking.push(position) }
     }
 
