@@ -71,8 +71,9 @@ reserved places and every stage, or fails with a `Refusal`. Build an `Election` 
 
 Proved of every outcome that `count.run` returns:
 
-- At every stage, the active, retained and exhausted votes add up exactly to the ballots cast, and
-  the proposals' votes add up to the active and retained ones.
+- At every stage, the active, retained and exhausted votes add up exactly to the ballots cast. The
+  active ones are the continuing proposals', the retained ones are the nominees', and a proposal
+  that's out has none.
 - At every stage, the parts of each ballot add up to one vote, and each proposal's votes come only
   from ballots whose reviewers declared no conflict with it.
 - No department or career stage has more nominees than its cap.

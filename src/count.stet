@@ -47,6 +47,10 @@ pub fn run(election: Election) -> Outcome {
   }
 
   claim if succeeds {
+    every stage in result.stages { stage.tally.is_split_by(stage.standings) }
+  }
+
+  claim if succeeds {
     every stage in result.stages { respects_conflicts(election, stage.tally) }
   }
 

@@ -22,6 +22,7 @@ pub type Ledger {
   claim total(@parcels) == @rankings.size * @per_vote.value()
   claim follow_rankings(@parcels, @rankings)
   claim one_vote_each(@parcels, @rankings.size, @per_vote.value())
+  claim are_in_play(@parcels, @standings)
 
 // The votes at one moment, in units.
 pub type Tally {
@@ -65,8 +66,41 @@ pub spec fn Tally.accounts_for(self, ballots: Int) -> Bool {
   @active.value() + @retained.value() + @exhausted.value() == ballots * @per_vote.value()
 }
 
+// What's held by the proposals that have this standing.
+spec fn held_with(held: [Nat], standings: [Standing], standing: Standing) -> Int {
+  range_list(0, held.size).sum(proposal => {
+    if standings.get(proposal) == standing and held.get(proposal) is some(amount) {
+      amount.value()
+    } else {
+      0
+    }
+  })
+}
+
+// The active votes are the continuing proposals', the retained ones are the nominees', and a
+// proposal that's out has none.
+pub spec fn Tally.is_split_by(self, standings: [Standing]) -> Bool {
+  @held.size == standings.size
+    and @active.value() == held_with(@held, standings, :continuing)
+    and @retained.value() == held_with(@held, standings, :nominated)
+    and every proposal, standing in standings {
+      standing is not :out or @held[proposal].value() == 0
+    }
+}
+
+// No parcel is left with a proposal that's out.
+spec fn are_in_play(parcels: [Parcel], standings: [Standing]) -> Bool {
+  every parcel in parcels {
+    if parcel.holder is some(holder) { holder < standings.size and standings[holder] is not :out }
+  }
+}
+
 // Gives each ballot to its first preference.
 pub fn Ledger.new(take rankings: List<Ranking>, proposal_count: Size) -> Ledger {
+  proved require every ranking in rankings {
+    every proposal in ranking { proposal < proposal_count }
+  }
+
   claim result.rankings == old rankings
 
   var parcels = List<Parcel>()
@@ -129,6 +163,7 @@ fn next_choice(ranking: [Position], standings: [Standing]) -> Position? {
 
 pub fn Ledger.tally(self) -> Tally {
   claim result.accounts_for(@rankings.size)
+  claim result.is_split_by(@standings)
   claim follow_rankings(result.parcels, @rankings)
   claim one_vote_each(result.parcels, @rankings.size, result.per_vote.value())
 
@@ -136,6 +171,12 @@ pub fn Ledger.tally(self) -> Tally {
   var active = Nat.zero(), retained = Nat.zero(), exhausted = Nat.zero()
   for at, parcel in @parcels {
     invariant active.value() + retained.value() + exhausted.value() == total(@parcels[..at])
+    invariant held.size == @standings.size
+    invariant active.value() == held_with(held, @standings, :continuing)
+    invariant retained.value() == held_with(held, @standings, :nominated)
+    invariant every proposal, standing in @standings {
+      standing is not :out or held[proposal].value() == 0
+    }
 
     if parcel.holder is some(holder) {
       held[holder] = held[holder].add(parcel.amount)
