@@ -71,6 +71,10 @@ reserved places and every stage, or fails with a `Refusal`. Build an `Election` 
 
 Proved of every outcome that `count.run` returns:
 
+- The count starts with every proposal continuing. Each later stage nominates or excludes just the
+  proposals that it says it does, and no decision is undone.
+- The nominees are different proposals. They're the ones that the last stage shows as nominated, in
+  the order of the stages that nominated them.
 - At every stage, the active, retained and exhausted votes add up exactly to the ballots cast. The
   active ones are the continuing proposals', the retained ones are the nominees', and a proposal
   that's out has none.

@@ -1,5 +1,6 @@
 // The library's entry point: `count.run` takes an election, and returns the nominees with every
 // stage of the count.
+import ./audit { is_open, is_start, is_unbroken, shows_nominees, takes_effect }
 import ./ballots { is_free_of_conflict }
 import ./election { Election, Position, Refusal }
 import ./fraction { Fraction }
@@ -42,6 +43,20 @@ pub spec fn respects_conflicts(election: Election, tally: Tally) -> Bool {
 
 // Fails with a Refusal if the election can't be counted.
 pub fn run(election: Election) -> Outcome {
+  // The stages are the whole count, and the nominees are the ones that it ends with.
+  claim if succeeds { is_unbroken(result.stages, election.proposals.size) }
+  claim if succeeds {
+    result.stages.last() is some(last) and shows_nominees(last.standings, result.nominees)
+  }
+
+  claim if succeeds {
+    every nominee in result.nominees { nominee < election.proposals.size }
+  }
+
+  claim if succeeds {
+    result.nominees == result.stages.filter_map(stage => stage.event.nominee())
+  }
+
   claim if succeeds {
     every stage in result.stages { stage.tally.accounts_for(election.ballots.size) }
   }
@@ -80,6 +95,22 @@ pub fn run(election: Election) -> Outcome {
   var nominees = List<Position>(), stages = List<Stage>()
   var event = Event.first_preferences
   loop {
+    invariant ledger.standings.size == election.proposals.size
+    invariant ledger.rankings == rankings
+    invariant every stage in stages { respects_conflicts(election, stage.tally) }
+    invariant shows_nominees(ledger.standings, nominees)
+    invariant if stages.last() is some(last) {
+      is_unbroken(stages, election.proposals.size)
+        and is_open(event, last.standings)
+        and takes_effect(event, last.standings, ledger.standings)
+    } else {
+      is_start(event, ledger.standings, election.proposals.size)
+    }
+
+    invariant nominees
+      == stages.filter_map(stage => stage.event.nominee())
+        + if event.nominee() is some(nominee) { [nominee] } else { [] }
+
     stage = Stage { event, standings: copy ledger.standings, tally: ledger.tally() }
     order.add_stage(stage.tally.held)
     stages.push(stage)
@@ -102,6 +133,7 @@ type Rules { election: read Election, lookahead: Lookahead, places: Size, quota:
 
 // Each event takes a proposal out of the running, and keeps a best list of nominees possible.
 fn Rules.next_event(self, stage: Stage, order: Order, nominees: [Position]) -> Event {
+  claim is_open(result, stage.standings)
   claim if result.nominee() is some(nominee) and within_caps(@election, nominees) {
     within_caps(@election, nominees + [nominee])
   }
@@ -137,6 +169,9 @@ fn harmful_among(proposals: [Position], harms: [Harm?]) -> List<Harmful> {
 }
 
 fn apply(edit ledger: Ledger, event: Event) {
+  claim takes_effect(event, old ledger.standings, ledger.standings)
+  claim ledger.rankings == old ledger.rankings
+
   match event {
     :first_preferences => {}
     :exceeded_quota(choice, share) => {

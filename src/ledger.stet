@@ -121,6 +121,11 @@ pub fn Ledger.nominate(edit self, proposal: Position) { @standings[proposal] = :
 
 // Takes the proposals out of the count together, and passes on all that they hold.
 pub fn Ledger.exclude(edit self, proposals: [Position]) {
+  claim @standings.size == (old @standings).size
+  claim every proposal, standing in @standings {
+    standing == if proposals.has(proposal) { :out } else { (old @standings)[proposal] }
+  }
+
   for proposal in proposals { @standings[proposal] = :out }
   for edit parcel in @parcels {
     if parcel.holder is some(holder) and @standings[holder] is :out {

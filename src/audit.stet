@@ -1,0 +1,64 @@
+// What has to be true of a published count. These are the terms of the claims on `count.run`, and
+// none of them runs.
+import ./count { Event, Stage }
+import ./election { Position }
+import ./ledger { Standing }
+
+// The nominees are different proposals, and are just those that are shown as nominated.
+pub spec fn shows_nominees(standings: [Standing], nominees: [Position]) -> Bool {
+  nominees.all_distinct(nominee => nominee)
+    and (every nominee in nominees { standings.get(nominee) == :nominated })
+    and every proposal, standing in standings {
+      standing is not :nominated or nominees.has(proposal)
+    }
+}
+
+// The count begins with every proposal continuing, and each later stage follows from the one
+// before.
+pub spec fn is_unbroken(stages: [Stage], proposals: Int) -> Bool {
+  stages.size > 0
+    and is_start(stages[0].event, stages[0].standings, proposals)
+    and every at in 1..stages.size {
+      is_open(stages[at].event, stages[at - 1].standings)
+        and takes_effect(stages[at].event, stages[at - 1].standings, stages[at].standings)
+    }
+}
+
+pub spec fn is_start(event: Event, standings: [Standing], proposals: Int) -> Bool {
+  event is :first_preferences
+    and standings.size == proposals
+    and every standing in standings { standing is :continuing }
+}
+
+// The event decides at least one proposal's fate, and none that has been decided already.
+pub spec fn is_open(event: Event, standings: [Standing]) -> Bool {
+  match event {
+    :first_preferences => false
+    :exceeded_quota(choice, _) | :eliminated(choice, _) =>
+      standings.get(choice.proposal) == :continuing
+    :unopposed(nominee) => standings.get(nominee) == :continuing
+    :capped(capped) =>
+      capped.size > 0 and capped.all(each => standings.get(each.proposal) == :continuing)
+    :blocked(blocked) =>
+      blocked.size > 0 and blocked.all(each => standings.get(each.proposal) == :continuing)
+  }
+}
+
+// The standings change as the event says, and in no other way.
+pub spec fn takes_effect(event: Event, before: [Standing], after: [Standing]) -> Bool {
+  after.size == before.size and every proposal, standing in after {
+    standing == (verdict(event, proposal) else before[proposal])
+  }
+}
+
+// The standing that the event gives this proposal, if the event is about it.
+spec fn verdict(event: Event, proposal: Int) -> Standing? {
+  match event {
+    :exceeded_quota(choice, _) if choice.proposal == proposal => :nominated
+    :unopposed(nominee) if nominee == proposal => :nominated
+    :capped(capped) if capped.any(each => each.proposal == proposal) => :out
+    :blocked(blocked) if blocked.any(each => each.proposal == proposal) => :out
+    :eliminated(choice, _) if choice.proposal == proposal => :out
+    else => none
+  }
+}
