@@ -80,14 +80,13 @@ Proved of every outcome that `count.run` returns:
   that's out has none.
 - At every stage, the parts of each ballot add up to one vote, and each proposal's votes come only
   from ballots whose reviewers declared no conflict with it.
-- No department or career stage has more nominees than its cap.
+- There are no more nominees than places, and no department or career stage has more than its cap.
 - Every department or career stage that's short of its reserved places is listed, with the number
   of nominees that it has, and no group that has enough is listed.
 
 Also proved: removing conflicts drops just the conflicted preferences, and keeps the rest in order.
 
-Checked on every call: there are no more nominees than places, and reducing a fraction to its lowest
-terms leaves its value alone.
+Checked on every call: reducing a fraction to its lowest terms leaves its value alone.
 
 Only tested:
 

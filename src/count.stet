@@ -89,8 +89,8 @@ pub fn run(election: Election) -> Outcome {
   var ledger = Ledger(rankings, election.proposals.size)
   var order = Order(rankings, election.proposals.size)
   lookahead = Lookahead(election)
-  places = lookahead.best(ledger.standings).places
-  rules = Rules { election, lookahead, places, quota: Fraction.of(usable_ballots, places + 1) }
+  places = lookahead.places
+  rules = Rules { election, lookahead, quota: Fraction.of(usable_ballots, places + 1) }
 
   var nominees = List<Position>(), stages = List<Stage>()
   var event = Event.first_preferences
@@ -127,9 +127,8 @@ pub fn run(election: Election) -> Outcome {
   Outcome { nominees, shortfalls, quota: rules.quota, removed_preferences, stages }
 }
 
-// What stays the same throughout a count. `places` is how many the caps allow to be filled.
-type Rules { election: read Election, lookahead: Lookahead, places: Size, quota: Fraction }
-  where places <= election.places
+// What stays the same throughout a count.
+type Rules { election: read Election, lookahead: Lookahead, quota: Fraction }
 
 // Each event takes a proposal out of the running, and keeps a best list of nominees possible.
 fn Rules.next_event(self, stage: Stage, order: Order, nominees: [Position]) -> Event {
@@ -153,7 +152,7 @@ fn Rules.next_event(self, stage: Stage, order: Order, nominees: [Position]) -> E
     return :exceeded_quota(leader, share)
   }
 
-  if nominees.size + continuing.size == @places { return :unopposed(leader.proposal) }
+  if nominees.size + continuing.size == @lookahead.places { return :unopposed(leader.proposal) }
   elimination(continuing.reversed(), order, @lookahead.harms(stage.standings, :out))
 }
 

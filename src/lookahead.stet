@@ -21,8 +21,8 @@ data Cell { department: Size, career_stage: Size }  // These are positions in `g
 data Occupancy { nominated: Int = 0, continuing: Int = 0 }
 
 pub type Lookahead {
-  places: Int,
-  groups: List<Group>,  // the departments, and then the career stages
+  pub readonly places: Size,  // as many of the funder's as the proposals and the caps can fill
+  groups: List<Group>,        // the departments, and then the career stages
   cells: List<Cell>,
   cell_of: List<Size>,  // for each proposal
   network: Network,  // Each group has a reserved edge and an open one, and then each cell has one.
@@ -34,6 +34,8 @@ fn sink(groups: [Group]) -> Size { groups.size + 1 }
 
 // The election has to be validated.
 pub fn Lookahead.new(election: Election) -> Lookahead {
+  claim result.places <= election.places
+
   // An election without career stages has its proposals flow through one that has no limits.
   groups = election.departments + election.career_stages + [Group { name: "any career stage" }]
 
@@ -63,7 +65,11 @@ pub fn Lookahead.new(election: Election) -> Lookahead {
 
   for cell in cells { edges.push((cell.department, cell.career_stage)) }
   network = Network.from_edges(groups.size + 2, edges) else panic("every edge joins two nodes")
-  Lookahead { places: min(election.places, cell_of.size), groups, cells, cell_of, network }
+
+  // With a place for every proposal, only the caps keep any off the list.
+  unlimited = Lookahead { places: cell_of.size, groups, cells, cell_of, network }
+  most = unlimited.best(List.filled(election.proposals.size, Standing.continuing)).places
+  Lookahead { ..unlimited, places: min(election.places, most) }
 }
 
 fn position_of(groups: [Group], name: Str) -> Size {
@@ -71,7 +77,7 @@ fn position_of(groups: [Group], name: Str) -> Size {
 }
 
 // What the best list fills, of those that have every nominee and no proposal that's out.
-pub fn Lookahead.best(self, standings: [Standing]) -> Filled { @best_from(@occupancy(standings)) }
+fn Lookahead.best(self, standings: [Standing]) -> Filled { @best_from(@occupancy(standings)) }
 
 // Returns, for each continuing proposal, the harm of giving it the new standing. A harmless change
 // has none, and so does a proposal that isn't continuing. To ask about nominating, first exclude
