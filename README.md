@@ -80,6 +80,8 @@ Proved of every outcome that `count.run` returns:
   that's out has none.
 - At every stage, the parts of each ballot add up to one vote, and each proposal's votes come only
   from ballots whose reviewers declared no conflict with it.
+- At every stage, each part of a ballot that no nominee retains is with the best choice on it that's
+  still continuing and has no conflict. It's exhausted only if there's none.
 - There are no more nominees than places, and no department or career stage has more than its cap.
 - Every department or career stage that's short of its reserved places is listed, with the number
   of nominees that it has, and no group that has enough is listed.

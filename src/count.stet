@@ -4,7 +4,7 @@ import ./audit { is_open, is_start, is_unbroken, shows_nominees, takes_effect }
 import ./ballots { is_free_of_conflict }
 import ./election { Election, Position, Refusal }
 import ./fraction { Fraction }
-import ./ledger { Ledger, Standing, Tally, one_vote_each }
+import ./ledger { Ledger, Standing, Tally, go_to_best_choices, one_vote_each }
 import ./limits { FullGroup, Shortfall, lists_shortfalls, within_caps }
 import ./lookahead { Harm, Lookahead }
 import ./order { Choice, Order }
@@ -75,6 +75,12 @@ pub fn run(election: Election) -> Outcome {
     }
   }
 
+  claim if succeeds and ballots.without_conflicts(election) returns usable {
+    every stage in result.stages {
+      go_to_best_choices(stage.tally.parcels, usable, stage.standings)
+    }
+  }
+
   claim if succeeds { within_caps(election, result.nominees) }
   claim if succeeds { result.nominees.size <= election.places }
   claim if succeeds {
@@ -98,6 +104,10 @@ pub fn run(election: Election) -> Outcome {
     invariant ledger.standings.size == election.proposals.size
     invariant ledger.rankings == rankings
     invariant every stage in stages { respects_conflicts(election, stage.tally) }
+    invariant every stage in stages {
+      go_to_best_choices(stage.tally.parcels, rankings, stage.standings)
+    }
+
     invariant shows_nominees(ledger.standings, nominees)
     invariant if stages.last() is some(last) {
       is_unbroken(stages, election.proposals.size)

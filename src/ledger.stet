@@ -23,6 +23,7 @@ pub type Ledger {
   claim follow_rankings(@parcels, @rankings)
   claim one_vote_each(@parcels, @rankings.size, @per_vote.value())
   claim are_in_play(@parcels, @standings)
+  claim go_to_best_choices(@parcels, @rankings, @standings)
 
 // The votes at one moment, in units.
 pub type Tally {
@@ -92,6 +93,20 @@ pub spec fn Tally.is_split_by(self, standings: [Standing]) -> Bool {
 spec fn are_in_play(parcels: [Parcel], standings: [Standing]) -> Bool {
   every parcel in parcels {
     if parcel.holder is some(holder) { holder < standings.size and standings[holder] is not :out }
+  }
+}
+
+// Unless a nominee retains it, each parcel is with the best choice on its ballot that's still
+// continuing. It's exhausted only if there's none.
+pub spec fn go_to_best_choices(
+  parcels: [Parcel],
+  rankings: [Ranking],
+  standings: [Standing],
+) -> Bool {
+  every parcel in parcels {
+    rankings.get(parcel.ballot) is some(ranking)
+      and ((parcel.holder is some(holder) and standings.get(holder) == :nominated)
+        or parcel.holder == ranking.first_where(proposal => standings.get(proposal) == :continuing))
   }
 }
 
@@ -169,6 +184,7 @@ fn next_choice(ranking: [Position], standings: [Standing]) -> Position? {
 pub fn Ledger.tally(self) -> Tally {
   claim result.accounts_for(@rankings.size)
   claim result.is_split_by(@standings)
+  claim go_to_best_choices(result.parcels, @rankings, @standings)
   claim follow_rankings(result.parcels, @rankings)
   claim one_vote_each(result.parcels, @rankings.size, result.per_vote.value())
 
