@@ -82,6 +82,8 @@ Proved of every outcome that `count.run` returns:
   from ballots whose reviewers declared no conflict with it.
 - At every stage, each part of a ballot that no nominee retains is with the best choice on it that's
   still continuing and has no conflict. It's exhausted only if there's none.
+- The quota is the ballots that have a usable preference, divided by one more than the nominees. A
+  proposal that's said to exceed it did so, and retains exactly the quota from then on.
 - There are no more nominees than places, and no department or career stage has more than its cap.
 - Every department or career stage that's short of its reserved places is listed, with the number
   of nominees that it has, and no group that has enough is listed.

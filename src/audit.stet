@@ -1,7 +1,9 @@
 // What has to be true of a published count. These are the terms of the claims on `count.run`, and
 // none of them runs.
+import ./ballots { Ranking }
 import ./count { Event, Stage }
 import ./election { Position }
+import ./fraction { Fraction }
 import ./ledger { Standing }
 
 // The nominees are different proposals, and are just those that are shown as nominated.
@@ -60,5 +62,25 @@ spec fn verdict(event: Event, proposal: Int) -> Standing? {
     :blocked(blocked) if blocked.any(each => each.proposal == proposal) => :out
     :eliminated(choice, _) if choice.proposal == proposal => :out
     else => none
+  }
+}
+
+// The quota is the ballots that have a preference, divided by one more than the places filled.
+pub spec fn is_droop_quota(quota: Fraction, rankings: [Ranking], filled: Int) -> Bool {
+  quota.numerator.value() * (filled + 1)
+    == rankings.count(ranking => ranking.size > 0) * quota.denominator.value()
+}
+
+// A proposal that's nominated for exceeding the quota did exceed it, and has exactly the quota from
+// then on.
+pub spec fn winners_keep_quota(stages: [Stage], quota: Fraction) -> Bool {
+  every at, stage in stages {
+    if stage.event is :exceeded_quota(choice, _) {
+      at > 0
+        and stages[at - 1].tally.gives_more(choice.proposal, quota)
+        and every later in at..stages.size {
+          stages[later].tally.gives_exactly(choice.proposal, quota)
+        }
+    }
   }
 }

@@ -1,10 +1,12 @@
 // The library's entry point: `count.run` takes an election, and returns the nominees with every
 // stage of the count.
-import ./audit { is_open, is_start, is_unbroken, shows_nominees, takes_effect }
+import ./audit {
+  is_droop_quota, is_open, is_start, is_unbroken, shows_nominees, takes_effect, winners_keep_quota,
+}
 import ./ballots { is_free_of_conflict }
 import ./election { Election, Position, Refusal }
 import ./fraction { Fraction }
-import ./ledger { Ledger, Standing, Tally, go_to_best_choices, one_vote_each }
+import ./ledger { Ledger, Standing, Tally, go_to_best_choices, one_vote_each, would_leave }
 import ./limits { FullGroup, Shortfall, lists_shortfalls, within_caps }
 import ./lookahead { Harm, Lookahead }
 import ./order { Choice, Order }
@@ -57,6 +59,7 @@ pub fn run(election: Election) -> Outcome {
     result.nominees == result.stages.filter_map(stage => stage.event.nominee())
   }
 
+  // No vote is lost, made up or misplaced.
   claim if succeeds {
     every stage in result.stages { stage.tally.accounts_for(election.ballots.size) }
   }
@@ -81,6 +84,13 @@ pub fn run(election: Election) -> Outcome {
     }
   }
 
+  // A winner keeps the Droop quota, and no more.
+  claim if succeeds { winners_keep_quota(result.stages, result.quota) }
+  claim if succeeds and ballots.without_conflicts(election) returns usable {
+    is_droop_quota(result.quota, usable, result.nominees.size)
+  }
+
+  // The limits are kept, or reported.
   claim if succeeds { within_caps(election, result.nominees) }
   claim if succeeds { result.nominees.size <= election.places }
   claim if succeeds {
@@ -106,6 +116,17 @@ pub fn run(election: Election) -> Outcome {
     invariant every stage in stages { respects_conflicts(election, stage.tally) }
     invariant every stage in stages {
       go_to_best_choices(stage.tally.parcels, rankings, stage.standings)
+    }
+
+    invariant winners_keep_quota(stages, rules.quota)
+    invariant every stage in stages {
+      if stage.event is :exceeded_quota(choice, _) { ledger.retains(choice.proposal, rules.quota) }
+    }
+
+    invariant if event is :exceeded_quota(choice, _) {
+      ledger.retains(choice.proposal, rules.quota)
+        and stages.last() is some(last)
+        and last.tally.gives_more(choice.proposal, rules.quota)
     }
 
     invariant shows_nominees(ledger.standings, nominees)
@@ -143,6 +164,11 @@ type Rules { election: read Election, lookahead: Lookahead, quota: Fraction }
 // Each event takes a proposal out of the running, and keeps a best list of nominees possible.
 fn Rules.next_event(self, stage: Stage, order: Order, nominees: [Position]) -> Event {
   claim is_open(result, stage.standings)
+  claim if result is :exceeded_quota(choice, share) {
+    stage.tally.gives_more(choice.proposal, @quota)
+      and would_leave(stage.tally.parcels, stage.tally.per_vote, choice.proposal, share, @quota)
+  }
+
   claim if result.nominee() is some(nominee) and within_caps(@election, nominees) {
     within_caps(@election, nominees + [nominee])
   }
@@ -178,6 +204,22 @@ fn harmful_among(proposals: [Position], harms: [Harm?]) -> List<Harmful> {
 }
 
 fn apply(edit ledger: Ledger, event: Event) {
+  // An earlier nominee keeps its votes, and a new one keeps what its surplus leaves.
+  claim every votes: Fraction {
+    every proposal in 0..ledger.standings.size {
+      if is_open(event, old ledger.standings) and (old ledger).retains(proposal, votes) {
+        ledger.retains(proposal, votes)
+      }
+    }
+  }
+
+  claim every votes: Fraction {
+    if event is :exceeded_quota(choice, share)
+        and would_leave(old ledger.parcels, old ledger.per_vote, choice.proposal, share, votes) {
+      ledger.retains(choice.proposal, votes)
+    }
+  }
+
   claim takes_effect(event, old ledger.standings, ledger.standings)
   claim ledger.rankings == old ledger.rankings
 

@@ -15,8 +15,8 @@ pub data Parcel { ballot: Size, holder: Position?, amount: Nat }
 pub type Ledger {
   pub readonly rankings: List<Ranking>,
   pub readonly standings: List<Standing>,
-  per_vote: Nat,
-  parcels: List<Parcel>,
+  pub readonly per_vote: Nat,
+  pub readonly parcels: List<Parcel>,
 }
   claim @per_vote.value() > 0
   claim total(@parcels) == @rankings.size * @per_vote.value()
@@ -110,6 +110,39 @@ pub spec fn go_to_best_choices(
   }
 }
 
+// An amount in units is exactly this many votes.
+spec fn is_worth(amount: Int, per_vote: Int, votes: Fraction) -> Bool {
+  amount * votes.denominator.value() == votes.numerator.value() * per_vote
+}
+
+// Passing on this share of the proposal's parcels would leave it exactly these votes.
+pub spec fn would_leave(
+  parcels: [Parcel],
+  per_vote: Nat,
+  proposal: Int,
+  share: Fraction,
+  votes: Fraction,
+) -> Bool {
+  whole = share.denominator.value()
+  kept = held_by(parcels, proposal) * (whole - share.numerator.value())
+  is_worth(kept, per_vote.value() * whole, votes)
+}
+
+pub spec fn Tally.gives_more(self, proposal: Int, votes: Fraction) -> Bool {
+  @held.get(proposal) is some(amount)
+    and amount.value() * votes.denominator.value() > votes.numerator.value() * @per_vote.value()
+}
+
+pub spec fn Tally.gives_exactly(self, proposal: Int, votes: Fraction) -> Bool {
+  @held.get(proposal) is some(amount) and is_worth(amount.value(), @per_vote.value(), votes)
+}
+
+// The proposal is a nominee, and has exactly these votes.
+pub spec fn Ledger.retains(self, proposal: Int, votes: Fraction) -> Bool {
+  @standings.get(proposal) == :nominated
+    and is_worth(held_by(@parcels, proposal), @per_vote.value(), votes)
+}
+
 // Gives each ballot to its first preference.
 pub fn Ledger.new(take rankings: List<Ranking>, proposal_count: Size) -> Ledger {
   proved require every ranking in rankings {
@@ -141,6 +174,13 @@ pub fn Ledger.exclude(edit self, proposals: [Position]) {
     standing == if proposals.has(proposal) { :out } else { (old @standings)[proposal] }
   }
 
+  claim @per_vote == old @per_vote
+  claim every proposal, standing in @standings {
+    if standing is :nominated {
+      held_by(@parcels, proposal) == held_by(old @parcels, proposal)
+    }
+  }
+
   for proposal in proposals { @standings[proposal] = :out }
   for edit parcel in @parcels {
     if parcel.holder is some(holder) and @standings[holder] is :out {
@@ -151,6 +191,16 @@ pub fn Ledger.exclude(edit self, proposals: [Position]) {
 
 // Passes on the same share of each parcel that the nominee holds, and leaves it the rest.
 pub fn Ledger.pass_on_surplus(edit self, nominee: Position, share: Fraction) {
+  spec whole = share.denominator.value()
+  claim @per_vote.value() == (old @per_vote).value() * whole
+  claim every proposal, standing in @standings {
+    if standing is :nominated {
+      held_by(@parcels, proposal)
+        == held_by(old @parcels, proposal)
+          * if proposal == nominee { whole - share.numerator.value() } else { whole }
+    }
+  }
+
   kept = share.denominator.checked_sub(share.numerator) else panic("a share is at most the whole")
 
   var parcels = List<Parcel>()
@@ -158,6 +208,14 @@ pub fn Ledger.pass_on_surplus(edit self, nominee: Position, share: Fraction) {
     invariant total(parcels) == total(@parcels[..at]) * share.denominator.value()
     invariant every ballot in 0..@rankings.size {
       cast_by(parcels, ballot) == cast_by(@parcels[..at], ballot) * share.denominator.value()
+    }
+
+    invariant every proposal, standing in @standings {
+      if standing is :nominated {
+        held_by(parcels, proposal)
+          == held_by(@parcels[..at], proposal)
+            * if proposal == nominee { kept.value() } else { whole }
+      }
     }
 
     if parcel.holder == nominee {
@@ -183,6 +241,7 @@ fn next_choice(ranking: [Position], standings: [Standing]) -> Position? {
 
 pub fn Ledger.tally(self) -> Tally {
   claim result.accounts_for(@rankings.size)
+  claim result.parcels == @parcels and result.per_vote == @per_vote
   claim result.is_split_by(@standings)
   claim go_to_best_choices(result.parcels, @rankings, @standings)
   claim follow_rankings(result.parcels, @rankings)
@@ -221,6 +280,9 @@ pub fn Tally.votes(self, proposal: Position) -> Fraction { @in_votes(@held[propo
 
 // Returns the share of the proposal's votes that's above the quota, or none if it has no surplus.
 pub fn Tally.surplus_share(self, proposal: Position, quota: Fraction) -> Fraction? {
+  claim (result is not none) == @gives_more(proposal, quota)
+  claim if result is some(share) { would_leave(@parcels, @per_vote, proposal, share, quota) }
+
   votes = @held[proposal].mul(quota.denominator)
   surplus = try votes.checked_sub(quota.numerator.mul(@per_vote))
   if surplus.is_zero() { none } else { Fraction(surplus, votes) }
