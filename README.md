@@ -88,7 +88,12 @@ Proved of every outcome that `count.run` returns:
 - Every department or career stage that's short of its reserved places is listed, with the number
   of nominees that it has, and no group that has enough is listed.
 
-Also proved: removing conflicts drops just the conflicted preferences, and keeps the rest in order.
+Also proved:
+
+- Removing conflicts drops just the conflicted preferences, and keeps the rest in order.
+- An election is refused if a name is undeclared or declared twice, a proposal lacks the career stage
+  that it needs, a reviewer votes twice or ranks a proposal twice, or no ballot has a usable
+  preference. No other election is refused.
 
 Checked on every call: reducing a fraction to its lowest terms leaves its value alone.
 
@@ -98,5 +103,5 @@ Only tested:
   of random elections of up to seven proposals.
 - That no list within the caps fills more places or more reserved places, by trying every list in
   such elections, and that without limits each bloc of reviewers gets its share.
-- That a sound election is counted to the end, and a faulty one refused.
+- That a sound election is counted to the end, and the reason that's given for a refusal.
 - Reading the JSON, and the printed report.

@@ -20,6 +20,10 @@ spec fn usable(election: Election, reviewer: Name, ids: [Name]) -> [Name] {
   ids.filter(id => not has_conflict(election, reviewer, id))
 }
 
+pub spec fn has_usable_preference(election: Election) -> Bool {
+  any ballot in election.ballots { usable(election, ballot.reviewer, ballot.ranking).size > 0 }
+}
+
 // The ranking has the proposals with these ids, in the same order.
 spec fn has_ids(election: Election, ranking: [Position], ids: [Name]) -> Bool {
   ranking.size == ids.size and every rank, proposal in ranking {

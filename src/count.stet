@@ -3,7 +3,7 @@
 import ./audit {
   is_droop_quota, is_open, is_start, is_unbroken, shows_nominees, takes_effect, winners_keep_quota,
 }
-import ./ballots { is_free_of_conflict }
+import ./ballots { has_usable_preference, is_free_of_conflict }
 import ./election { Election, Position, Refusal }
 import ./fraction { Fraction }
 import ./ledger { Ledger, Standing, Tally, go_to_best_choices, one_vote_each, would_leave }
@@ -45,6 +45,9 @@ pub spec fn respects_conflicts(election: Election, tally: Tally) -> Bool {
 
 // Fails with a Refusal if the election can't be counted.
 pub fn run(election: Election) -> Outcome {
+  // An election is refused just when it's faulty, or has no usable preference.
+  claim succeeds == (election.is_sound() and has_usable_preference(election))
+
   // The stages are the whole count, and the nominees are the ones that it ends with.
   claim if succeeds { is_unbroken(result.stages, election.proposals.size) }
   claim if succeeds {

@@ -86,14 +86,62 @@ pub Refusal is Shown {
 // Reads an election from JSON. An unknown field is refused, since it may be a misspelled limit.
 pub fn Election.from_json(source: [u8]) -> Election { json.decode_strict<Election>(source) }
 
+// No name is declared twice, even in another case or with other space around it.
+spec fn are_distinct(names: [Name]) -> Bool { names.all_distinct(name => unicode.name_key(name)) }
+
+spec fn Election.declares_names_once(self) -> Bool {
+  are_distinct(@departments.map(group => group.name))
+    and are_distinct(@career_stages.map(group => group.name))
+    and are_distinct(@proposals.map(proposal => proposal.id))
+    and are_distinct(@reviewers)
+}
+
+spec fn Election.has_proposal(self, id: Name) -> Bool {
+  @proposals.any(proposal => proposal.id == id)
+}
+
+// The proposal is in declared groups, so it can't dodge their caps.
+spec fn Election.admits_proposal(self, proposal: Proposal) -> Bool {
+  @departments.any(group => group.name == proposal.department)
+    and if proposal.career_stage is some(stage) {
+      @career_stages.any(group => group.name == stage)
+    } else {
+      @career_stages.size == 0
+    }
+}
+
+spec fn Election.admits_ballot(self, ballot: Ballot) -> Bool {
+  @reviewers.has(ballot.reviewer)
+    and ballot.ranking.all_distinct(id => id)
+    and every id in ballot.ranking { @has_proposal(id) }
+}
+
+// Every name is declared once and spelled as it was declared, and no reviewer votes twice.
+pub spec fn Election.is_sound(self) -> Bool {
+  @declares_names_once()
+    and (every proposal in @proposals { @admits_proposal(proposal) })
+    and (every conflict in @conflicts {
+      @reviewers.has(conflict.reviewer) and @has_proposal(conflict.proposal)
+    })
+    and (every ballot in @ballots { @admits_ballot(ballot) })
+    and @ballots.all_distinct(ballot => ballot.reviewer)
+}
+
 // Checks the names and the ballots, and fails with the first Refusal that it finds.
 pub fn Election.validate(self) {
+  claim succeeds == @is_sound()
+
   departments = declare(:department, @departments.map(group => group.name))
   career_stages = declare(:career_stage, @career_stages.map(group => group.name))
   proposals = declare(:proposal, @proposals.map(proposal => proposal.id))
   reviewers = declare(:reviewer, @reviewers)
 
-  for proposal in @proposals {
+  prove @declares_names_once()
+  prove every id: Name { proposals.names.has(id) == @has_proposal(id) }
+
+  for at, proposal in @proposals {
+    invariant every earlier in @proposals[..at] { @admits_proposal(earlier) }
+
     named_by = "the proposal \"{proposal.id}\""
     departments.insist_on(proposal.department, named_by)
     if proposal.career_stage is some(stage) {
@@ -109,13 +157,29 @@ pub fn Election.validate(self) {
   }
 
   var voters = Set<Text>()
-  for ballot in @ballots {
+  for at, ballot in @ballots {
+    invariant every earlier in @ballots[..at] { @admits_ballot(earlier) }
+    invariant @ballots[..at].all_distinct(earlier => earlier.reviewer)
+    invariant every earlier in 0..at { voters.has(@ballots[earlier].reviewer) }
+    invariant every voter in voters {
+      any earlier in 0..at { @ballots[earlier].reviewer == voter }
+    }
+
     reviewers.insist_on(ballot.reviewer, "a ballot")
     if not voters.add(ballot.reviewer) { fail Refusal.voted_twice(ballot.reviewer) }
 
     named_by = "the ballot of \"{ballot.reviewer}\""
     var ranked = Set<Text>()
-    for id in ballot.ranking {
+    for rank, id in ballot.ranking {
+      invariant ballot.ranking[..rank].all_distinct(earlier => earlier)
+      invariant every earlier in 0..rank {
+        ranked.has(ballot.ranking[earlier]) and @has_proposal(ballot.ranking[earlier])
+      }
+
+      invariant every seen in ranked {
+        any earlier in 0..rank { ballot.ranking[earlier] == seen }
+      }
+
       proposals.insist_on(id, named_by)
       if not ranked.add(id) { fail Refusal.ranked_twice(ballot.reviewer, id) }
     }
@@ -126,8 +190,20 @@ type Declared { subject: Subject, names: Set<Text> }
 
 // Names that differ only in case or in the space around them count as one name declared twice.
 fn declare(subject: Subject, names: [Name]) -> Declared {
+  claim succeeds == are_distinct(names)
+  claim if succeeds {
+    every name: Text { result.names.has(name) == names.any(each => each == name) }
+  }
+
   var keys = Set<Text>(), spellings = Set<Text>()
-  for name in names {
+  for at, name in names {
+    invariant are_distinct(names[..at])
+    invariant every key in keys {
+      any earlier in 0..at { unicode.name_key(names[earlier]) == key }
+    }
+
+    invariant every earlier in 0..at { keys.has(unicode.name_key(names[earlier])) }
+
     if not keys.add(unicode.name_key(name)) { fail Refusal.declared_twice(subject, name) }
     spellings.add(name)
   }
