@@ -100,8 +100,9 @@ Checked on every call: reducing a fraction to its lowest terms leaves its value 
 Only tested:
 
 - Who wins, and the votes at each stage. These are compared with a separate slow model, on thousands
-  of random elections of up to seven proposals.
+  of random elections of up to seven proposals, and on 300 of nineteen.
 - That no list within the caps fills more places or more reserved places, by trying every list in
-  such elections, and that without limits each bloc of reviewers gets its share.
+  3,000 small elections and in 1,000 of nineteen proposals, for three to five places.
+- That without limits each bloc of reviewers gets its share, at both sizes.
 - That a sound election is counted to the end, and the reason that's given for a refusal.
 - Reading the JSON, and the printed report.

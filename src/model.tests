@@ -3,10 +3,11 @@
 import big { Integer }
 import random
 import ./count
-import ./election { Ballot, Conflict, Election, Group, Proposal }
+import ./election { Ballot, Conflict, Election, Group, Name, Proposal }
 import ./ledger { Standing }
+import ./lookahead { Harm }
 
-// Small enough to try every list of nominees, and crowded enough that ties and limits often matter.
+// Up to seven proposals, and crowded enough that ties and limits often matter.
 fn random_election(seed: Int, has_limits: Bool = true) -> Election {
   var rng = random.new(seed)
   departments = random_groups(edit rng, "department", rng.below(3) + 1, has_limits)
@@ -38,11 +39,59 @@ fn random_election(seed: Int, has_limits: Bool = true) -> Election {
   Election { places, departments, career_stages, proposals, reviewers, conflicts, ballots }
 }
 
-fn random_groups(edit rng: random.Rng, prefix: Str, size: Int, has_limits: Bool) -> List<Group> {
+// The size of the real job: nineteen proposals, most often for four places. Some groups are small
+// and often every group is capped, since otherwise so many proposals would meet any limits easily.
+fn full_size_election(seed: Int, has_limits: Bool = true) -> Election {
+  var rng = random.new(seed)
+  cap_chance = [0.3, 0.7, 1.0][rng.below(3)]
+  departments = random_groups(edit rng, "department", rng.below(6) + 3, has_limits, cap_chance)
+  career_stages =
+    random_groups(edit rng, "stage", [0, 3, 3, 4, 5][rng.below(5)], has_limits, cap_chance)
+
+  var proposals = List<Proposal>()
+  for number in 0..19 {
+    department = skewed_choice(edit rng, departments) else panic("there are departments")
+    career_stage = skewed_choice(edit rng, career_stages)
+    proposals.push(Proposal { id: "P{number}", title: "Title {number}", department, career_stage })
+  }
+
+  // Reviewers come in blocs, which agree on their favorites but not on the order of them.
+  var ballots = List<Ballot>(), conflicts = List<Conflict>()
+  var ids = proposals.map(proposal => proposal.id)
+  for number in 0..rng.below(20) + 6 {
+    reviewer = "r{number}"
+    if number == 0 or rng.chance(0.3) { rng.shuffle(edit ids) }
+    favorites = rng.below(4) + 1
+    rng.shuffle(edit ids[..favorites])
+    rng.shuffle(edit ids[4..])
+    ballots.push(Ballot { reviewer, ranking: copy ids[..rng.below(ids.size + 1)] })
+    for id in ids {
+      if rng.chance(0.05) { conflicts.push(Conflict { reviewer, proposal: id }) }
+    }
+  }
+
+  reviewers = ballots.map(ballot => ballot.reviewer)
+  places = [3, 4, 4, 4, 5][rng.below(5)]
+  Election { places, departments, career_stages, proposals, reviewers, conflicts, ballots }
+}
+
+// The earlier groups are chosen far more often than the later ones.
+fn skewed_choice(edit rng: random.Rng, groups: [Group]) -> Name? {
+  if groups.is_empty() { return none }
+  groups[rng.below(rng.below(groups.size) + 1)].name
+}
+
+fn random_groups(
+  edit rng: random.Rng,
+  prefix: Str,
+  size: Int,
+  has_limits: Bool,
+  cap_chance: F64 = 0.5,
+) -> List<Group> {
   var groups = List<Group>()
   for number in 0..size {
     var group = Group { name: "{prefix} {number}" }
-    if has_limits and rng.chance(0.5) { group.cap = [0, 1, 1, 1, 2, 2][rng.below(6)] }
+    if has_limits and rng.chance(cap_chance) { group.cap = [0, 1, 1, 1, 2, 2][rng.below(6)] }
     if has_limits and rng.chance(0.4) { group.reserved = [1, 1, 2][rng.below(3)] }
     groups.push(group)
   }
@@ -108,8 +157,20 @@ fn reserved_filled(election: Election, list: [Int]) -> Int {
   group_sizes(election, list).sum(((group, size)) => min(size, group.reserved))
 }
 
+// Adding to a list that isn't allowed never mends it, so only the allowed ones are extended.
 fn allowed_lists(election: Election) -> List<List<Int>> {
-  subsets(election.proposals.size).filter(list => is_allowed(election, list))
+  var all: List<List<Int>> = [[]]
+  for proposal in 0..election.proposals.size {
+    all += all.map(list => list + [proposal]).filter(list => is_allowed(election, list))
+  }
+
+  all
+}
+
+test "the model misses no allowed list" {
+  election = random_election(each(0..300))
+  expect allowed_lists(election)
+    == subsets(election.proposals.size).filter(list => is_allowed(election, list))
 }
 
 fn usable_rankings(election: Election) -> List<List<Int>> {
@@ -226,7 +287,20 @@ fn model_count(election: Election) -> Model {
 }
 
 test "every stage of the count agrees with the model" {
-  election = random_election(each(0..3000))
+  expect_agreement(random_election(each(0..3000)))
+}
+
+test "every stage of a count of nineteen proposals agrees with the model" {
+  expect_agreement(full_size_election(each(0..300)))
+}
+
+const example: [u8] = embed "../examples/nineteen-teams.json"
+
+test "every stage of the example agrees with the model" {
+  expect_agreement(Election.from_json(example))
+}
+
+fn expect_agreement(election: Election) {
   outcome = count.run(election)
   model = model_count(election)
   expect outcome.stages.map(stage => stage.tally.held.map(it => "{stage.tally.in_votes(it)}"))
@@ -258,13 +332,21 @@ fn nominees_of(election: Election) -> List<Int> {
 }
 
 test "no list within the caps fills more places, or more reserved places" {
-  election = random_election(each(3000..6000))
+  expect_best_list(random_election(each(3000..6000)))
+}
+
+test "no list from nineteen proposals fills more places, or more reserved places" {
+  expect_best_list(full_size_election(each(300..1300)))
+}
+
+fn expect_best_list(election: Election) {
   nominees = nominees_of(election)
   expect Set.of(nominees).size == nominees.size
   expect is_allowed(election, nominees)
+  filled = reserved_filled(election, nominees)
   for list in allowed_lists(election) {
     expect list.size <= nominees.size
-    expect reserved_filled(election, list) <= reserved_filled(election, nominees)
+    expect reserved_filled(election, list) <= filled
   }
 }
 
@@ -292,9 +374,25 @@ test "a reviewer changes nothing by putting their conflicts first" {
 
 test "without limits, reviewers who put the same proposals first get their share of the places" {
   election = random_election(each(8000..10_000), has_limits: false)
+  expect_fair_shares(election, subsets(election.proposals.size))
+}
+
+test "blocs get their share of the places among nineteen proposals too" {
+  election = full_size_election(each(1300..1800), has_limits: false)
+
+  // Any other set of favorites has no supporters.
+  var beginnings = Set<List<Int>>()
+  for ranking in usable_rankings(election) {
+    for size in 1..=ranking.size { beginnings.add(ranking[..size].sorted()) }
+  }
+
+  expect_fair_shares(election, beginnings.keys())
+}
+
+fn expect_fair_shares(election: Election, sets_of_favorites: [List<Int>]) {
   nominees = nominees_of(election)
   rankings = usable_rankings(election).filter(ranking => ranking.size > 0)
-  for favorites in subsets(election.proposals.size) {
+  for favorites in sets_of_favorites {
     supporters =
       rankings.count(ranking => ranking.first_items(favorites.size).sorted() == favorites)
     won = favorites.count(favorite => nominees.has(favorite))
@@ -315,4 +413,16 @@ test "the random elections reach every kind of event" {
   expect events.any(event => event is :capped(_))
   expect events.any(event => event is :blocked(_))
   expect events.any(event => event is :eliminated(_, protected) and protected.size > 0)
+}
+
+test "the limits often get in the way of nineteen proposals" {
+  outcomes = List.filled_by(300, seed => count.run(full_size_election(seed)))
+  events = outcomes.flat_map(outcome => outcome.stages.map(stage => stage.event))
+  for harm in Harm.all {
+    expect events.count(event => event is :blocked(out) and out.any(it => it.harm == harm)) >= 20
+    expect events.count(event => event is :eliminated(_, kept) and kept.any(it => it.harm == harm))
+      >= 20
+  }
+
+  expect 50 <= outcomes.count(outcome => outcome.shortfalls.is_empty()) <= 250
 }
