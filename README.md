@@ -105,4 +105,6 @@ Only tested:
   3,000 small elections and in 1,000 of nineteen proposals, for three to five places.
 - That without limits each bloc of reviewers gets its share, at both sizes.
 - That a sound election is counted to the end, and the reason that's given for a refusal.
-- Reading the JSON, and the printed report.
+- The printed report. Every line of it, with each figure and reason, is compared with the model's,
+  for 3,000 small elections and 300 of nineteen proposals.
+- Reading the JSON.

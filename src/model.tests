@@ -8,7 +8,7 @@ import ./ledger { Standing }
 import ./lookahead { Harm }
 
 // Up to seven proposals, and crowded enough that ties and limits often matter.
-fn random_election(seed: Int, has_limits: Bool = true) -> Election {
+pub fn random_election(seed: Int, has_limits: Bool = true) -> Election {
   var rng = random.new(seed)
   departments = random_groups(edit rng, "department", rng.below(3) + 1, has_limits)
   career_stages = random_groups(edit rng, "stage", rng.below(4), has_limits)
@@ -41,7 +41,7 @@ fn random_election(seed: Int, has_limits: Bool = true) -> Election {
 
 // The size of the real job: nineteen proposals, most often for four places. Some groups are small
 // and often every group is capped, since otherwise so many proposals would meet any limits easily.
-fn full_size_election(seed: Int, has_limits: Bool = true) -> Election {
+pub fn full_size_election(seed: Int, has_limits: Bool = true) -> Election {
   var rng = random.new(seed)
   cap_chance = [0.3, 0.7, 1.0][rng.below(3)]
   departments = random_groups(edit rng, "department", rng.below(6) + 3, has_limits, cap_chance)
@@ -99,9 +99,9 @@ fn random_groups(
   groups
 }
 
-data Ratio { top: Integer, bottom: Integer }
+pub data Ratio { top: Integer, bottom: Integer }
 
-fn ratio(top: Int, bottom: Int = 1) -> Ratio {
+pub fn ratio(top: Int, bottom: Int = 1) -> Ratio {
   reduced(Integer.from_int(top), Integer.from_int(bottom))
 }
 
@@ -113,23 +113,23 @@ fn reduced(top: Integer, bottom: Integer) -> Ratio {
   }
 }
 
-fn Ratio.plus(self, other: Ratio) -> Ratio {
+pub fn Ratio.plus(self, other: Ratio) -> Ratio {
   reduced(@top.mul(other.bottom).add(other.top.mul(@bottom)), @bottom.mul(other.bottom))
 }
 
-fn Ratio.minus(self, other: Ratio) -> Ratio { @plus(Ratio { ..other, top: other.top.neg() }) }
+pub fn Ratio.minus(self, other: Ratio) -> Ratio { @plus(Ratio { ..other, top: other.top.neg() }) }
 
 fn Ratio.times(self, other: Ratio) -> Ratio {
   reduced(@top.mul(other.top), @bottom.mul(other.bottom))
 }
 
-fn Ratio.over(self, other: Ratio) -> Ratio {
+pub fn Ratio.over(self, other: Ratio) -> Ratio {
   reduced(@top.mul(other.bottom), @bottom.mul(other.top))
 }
 
 fn Ratio.is_above(self, other: Ratio) -> Bool { @minus(other).top.sign() > 0 }
 
-fn Ratio.written(self) -> Text {
+pub fn Ratio.written(self) -> Text {
   if @bottom.to_int() == 1 { "{@top}" } else { "{@top}/{@bottom}" }
 }
 
@@ -140,7 +140,7 @@ fn subsets(size: Int) -> List<List<Int>> {
 }
 
 // Each group, with how many of the list's proposals are in it.
-fn group_sizes(election: Election, list: [Int]) -> List<(Group, Int)> {
+pub fn group_sizes(election: Election, list: [Int]) -> List<(Group, Int)> {
   chosen = list.map(at => election.proposals[at])
   election.departments.map(group => (group, chosen.count(it => it.department == group.name)))
     + election.career_stages.map(
@@ -153,12 +153,12 @@ fn is_allowed(election: Election, list: [Int]) -> Bool {
     and group_sizes(election, list).all(((group, size)) => size <= (group.cap else size))
 }
 
-fn reserved_filled(election: Election, list: [Int]) -> Int {
+pub fn reserved_filled(election: Election, list: [Int]) -> Int {
   group_sizes(election, list).sum(((group, size)) => min(size, group.reserved))
 }
 
 // Adding to a list that isn't allowed never mends it, so only the allowed ones are extended.
-fn allowed_lists(election: Election) -> List<List<Int>> {
+pub fn allowed_lists(election: Election) -> List<List<Int>> {
   var all: List<List<Int>> = [[]]
   for proposal in 0..election.proposals.size {
     all += all.map(list => list + [proposal]).filter(list => is_allowed(election, list))
@@ -173,7 +173,7 @@ test "the model misses no allowed list" {
     == subsets(election.proposals.size).filter(list => is_allowed(election, list))
 }
 
-fn usable_rankings(election: Election) -> List<List<Int>> {
+pub fn usable_rankings(election: Election) -> List<List<Int>> {
   election.ballots.map(
     ballot => ballot.ranking
       .filter(id => not election.conflicts.has(Conflict {
@@ -184,13 +184,25 @@ fn usable_rankings(election: Election) -> List<List<Int>> {
   )
 }
 
-type Model {
+// What the model did to reach a stage, and what it had to choose from.
+pub data Step {
+  action: Action,
+  before: List<Standing>,
+  continuing: List<Int>,  // strongest first
+  spare: List<Int>,       // those of them that some best list can do without
+}
+
+pub type Action = capped(List<Int>) | hopeless(List<Int>) | won(Int) | lost(Int) | unopposed(Int)
+
+pub data Model {
   rankings: List<List<Int>>,
   weights: List<Ratio>,
   standings: List<Standing>,
   kept: List<Ratio>,
   lists: List<List<Int>>,  // the best lists of nominees that are still possible
+  quota: Ratio,
   sheet: List<List<Ratio>> = [],
+  steps: List<Step> = [],
 }
 
 fn Model.holder(self, ballot: Int) -> Int? {
@@ -246,7 +258,7 @@ fn Model.nominate(edit self, proposal: Int, kept: Ratio) {
   @lists.retain(list => list.has(proposal))
 }
 
-fn model_count(election: Election) -> Model {
+pub fn model_count(election: Election) -> Model {
   rankings = usable_rankings(election)
   allowed = allowed_lists(election)
   best = allowed.map(list => (reserved_filled(election, list), list.size)).max()
@@ -259,6 +271,7 @@ fn model_count(election: Election) -> Model {
     standings: List.filled(election.proposals.size, Standing.continuing),
     kept: List.filled(election.proposals.size, ratio(0)),
     lists: allowed.filter(list => (reserved_filled(election, list), list.size) == best),
+    quota,
   }
 
   loop {
@@ -272,16 +285,24 @@ fn model_count(election: Election) -> Model {
     hopeless = continuing.filter(proposal => not model.lists.any(list => list.has(proposal)))
     spare = continuing.filter(proposal => not model.lists.all(list => list.has(proposal)))
     votes = model.sheet[model.sheet.size - 1][continuing[0]]
-    if capped.size > 0 {
-      model.exclude(capped)
+    action: Action = if capped.size > 0 {
+      :capped(capped)
     } else if hopeless.size > 0 {
-      model.exclude(hopeless)
+      :hopeless(hopeless)
     } else if votes.is_above(quota) {
-      model.nominate(continuing[0], quota)
+      :won(continuing[0])
     } else if spare.last() is some(weakest) {
-      model.exclude([weakest])
+      :lost(weakest)
     } else {
-      model.nominate(continuing[0], votes)
+      :unopposed(continuing[0])
+    }
+
+    model.steps.push(Step { action, before: model.standings, continuing, spare })
+    match action {
+      :capped(proposals) | :hopeless(proposals) => model.exclude(proposals)
+      :won(proposal) => model.nominate(proposal, quota)
+      :lost(proposal) => model.exclude([proposal])
+      :unopposed(proposal) => model.nominate(proposal, votes)
     }
   }
 }

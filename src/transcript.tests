@@ -1,0 +1,262 @@
+// Compares every line of the printed report with what the model says it should be. Each figure is
+// the model's, and each reason is found by trying every list. Only the spacing is left out.
+import ./count
+import ./election { Election }
+import ./ledger { Standing }
+import ./model {
+  Model, Ratio, Step, allowed_lists, full_size_election, group_sizes, model_count, random_election,
+  ratio, reserved_filled,
+}
+import ./report
+
+test "every figure and reason in the report is the model's" {
+  expect_transcript(random_election(each(10_000..13_000)))
+}
+
+test "every figure and reason in a report on nineteen proposals is the model's" {
+  expect_transcript(full_size_election(each(1800..2100)))
+}
+
+test "those reports give every kind of reason" {
+  elections = List.filled_by(300, at => full_size_election(1800 + at))
+  reports = elections.map(election => report.text(election, count.run(election))).join("")
+  for words in [
+    "Left empty",
+    "Its cap is",
+    "It has",
+    "leave no room for more",
+    ": the department",
+    ": the career stage",
+    "nominating it would leave a reserved place unfilled",
+    "nominating it would leave a place empty",
+    "eliminating it would leave a reserved place unfilled",
+    "eliminating it would leave a place empty",
+    "of its votes.\n  Its tie",
+    "settled by the votes at stage",
+    "settled by later preferences",
+    "settled by the order",
+    "there's a place for every proposal",
+    "No votes move",
+  ] {
+    expect reports.contains(words)
+  }
+}
+
+fn expect_transcript(election: Election) {
+  printed = report.text(election, count.run(election)).lines().map(line => squeezed(line))
+  expected = transcript(election).map(line => squeezed(line))
+  for at, line in expected { expect printed.get(at) == line }
+  expect printed.size == expected.size
+}
+
+fn squeezed(line: Str) -> Text { line.words().list().join(" ") }
+
+fn transcript(election: Election) -> List<Text> {
+  model = model_count(election)
+  allowed = allowed_lists(election)
+  var lines = result_lines(election, model) + [""] + basis_lines(election, model)
+  for at in 0..model.sheet.size {
+    story: List<Text> = if at == 0 {
+      ["First preferences."]
+    } else {
+      story_of(election, model, allowed, at - 1)
+    }
+
+    lines += ["", "Stage {at + 1}. {story[0]}"]
+    lines.extend(story[1..])
+    lines += figure_lines(election, model, at)
+  }
+
+  lines
+}
+
+fn result_lines(election: Election, model: Model) -> List<Text> {
+  nominees = model.steps.filter_map(step => match step.action {
+    :won(proposal) | :unopposed(proposal) => proposal
+    :capped(_) | :hopeless(_) | :lost(_) => none
+  })
+
+  var lines: List<Text> = ["Nominees: {nominees.size} for {counted(election.places, "place")}"]
+  for nominee in nominees {
+    it = election.proposals[nominee]
+    lines.push("{it.id} {it.title} {it.department} {it.career_stage else ""}")
+  }
+
+  if nominees.size < election.places {
+    empty = counted(election.places - nominees.size, "place")
+    lines.push("Left empty: {empty}, for want of proposals within the caps.")
+  }
+
+  applicants = group_sizes(election, List<Int>.filled_by(election.proposals.size, at => at))
+  for at, (group, won) in group_sizes(election, nominees) {
+    if won >= group.reserved { continue }
+    reason: Text = if group.cap == won {
+      "Its cap is {won}."
+    } else if applicants[at].1 == won {
+      "It has {counted(won, "proposal")}."
+    } else {
+      "The other limits and the number of places leave no room for more."
+    }
+
+    lines.push(
+      "Unfilled: {group.reserved - won} of {counted(group.reserved, "place")} reserved for the "
+        + "{kind_of_group(election, at)} {group.name}. {reason}"
+    )
+  }
+
+  lines
+}
+
+fn basis_lines(election: Election, model: Model) -> List<Text> {
+  removed = election.conflicts.count(
+    conflict => election.ballots.any(
+      ballot => ballot.reviewer == conflict.reviewer and ballot.ranking.has(conflict.proposal)
+    )
+  )
+
+  [
+    "Ballots cast: {election.ballots.size}",
+    "Preferences removed for conflicts of interest: {removed}",
+    "Quota to exceed: {mixed(model.quota)}",
+  ]
+}
+
+// What happened after the stage at this position, and then the reasons for it.
+fn story_of(election: Election, model: Model, allowed: [List<Int>], at: Int) -> List<Text> {
+  step = model.steps[at]
+  possible = allowed.filter(list => fits(list, step.before))
+  match step.action {
+    :capped(proposals) => ["Excluded by a cap: {names(proposals)}."]
+      + proposals.map(it => "P{it}: the {full_group(election, step, it)} is at its cap.")
+    :hopeless(proposals) => ["Excluded to make room: {names(proposals)}."] + proposals.map(it => {
+      harm = harm_of(election, possible, possible.filter(list => list.has(it)))
+      "P{it}: nominating it would {harm}."
+    })
+    :won(winner) => {
+      votes = model.sheet[at][winner]
+      share = votes.minus(model.quota).over(votes).written()
+      ["P{winner} exceeds the quota and is nominated, passing on {share} of its votes."]
+        + tie_lines(model, at, winner, step.continuing)
+    }
+    :lost(loser) => {
+      place = step.continuing.find(loser) else panic("it was continuing")
+      protected = step.continuing[place + 1..].reversed().map(it => {
+        harm = harm_of(election, possible, possible.filter(list => not list.has(it)))
+        "P{it} is protected: eliminating it would {harm}."
+      })
+
+      ["P{loser} is eliminated."] + protected + tie_lines(model, at, loser, step.spare)
+    }
+    :unopposed(it) => ["P{it} is nominated, as there's a place for every proposal that's left."]
+  }
+}
+
+// The list has every nominee, and no proposal that's out.
+fn fits(list: [Int], standings: [Standing]) -> Bool {
+  list.all(proposal => standings[proposal] is not :out)
+    and list.count(proposal => standings[proposal] is :nominated)
+      == standings.count(standing => standing is :nominated)
+}
+
+// What's lost if only some of the possible lists are left.
+fn harm_of(election: Election, possible: [List<Int>], left: [List<Int>]) -> Str {
+  if most_reserved(election, left) < most_reserved(election, possible) {
+    return "leave a reserved place unfilled"
+  }
+
+  expect left.map(list => list.size).max() != possible.map(list => list.size).max()
+  "leave a place empty"
+}
+
+fn most_reserved(election: Election, lists: [List<Int>]) -> Int {
+  lists.map(list => reserved_filled(election, list)).max() else panic("some list is possible")
+}
+
+// The first group whose cap the proposal would break.
+fn full_group(election: Election, step: Step, proposal: Int) -> Text {
+  var list: List<Int> = [proposal]
+  for other, standing in step.before {
+    if standing is :nominated { list.push(other) }
+  }
+
+  for at, (group, size) in group_sizes(election, list) {
+    if size > (group.cap else size) { return "{kind_of_group(election, at)} {group.name}" }
+  }
+
+  panic("a capped proposal would break a cap")
+}
+
+// Applies each rule for ties in turn, until one of them leaves the chosen proposal with no rival.
+fn tie_lines(model: Model, at: Int, chosen: Int, candidates: [Int]) -> List<Text> {
+  rivals = candidates.filter(it => it != chosen and model.sheet[at][it] == model.sheet[at][chosen])
+  if rivals.is_empty() { return [] }
+
+  opening = "Its tie with {names(rivals.sorted())} was settled by"
+  var level = rivals
+  for stage in reverse 0..at {
+    level.retain(it => model.sheet[stage][it] == model.sheet[stage][chosen])
+    if level.is_empty() { return ["{opening} the votes at stage {stage + 1}."] }
+  }
+
+  level.retain(it => ranks_given(model, it) == ranks_given(model, chosen))
+  if level.is_empty() { return ["{opening} later preferences."] }
+  ["{opening} the order of the list of proposals."]
+}
+
+fn ranks_given(model: Model, proposal: Int) -> List<Int> {
+  model.rankings.filter_map(ranking => ranking.find(proposal)).map(rank => Int(rank)).sorted()
+}
+
+fn figure_lines(election: Election, model: Model, at: Int) -> List<Text> {
+  standings = model.steps.get(at)?.before else model.standings
+  now = model.sheet[at]
+  was = model.sheet[max(at - 1, 0)]
+  var rows = List<Text>(), active = ratio(0), retained = ratio(0)
+  for proposal, votes in now {
+    standing = standings[proposal]
+    if standing is :continuing { active = active.plus(votes) }
+    if standing is :nominated { retained = retained.plus(votes) }
+
+    var row = "P{proposal} {rounded(votes)}"
+    if was[proposal] != votes { row += " was {rounded(was[proposal])}" }
+    if standing is :nominated { row += " nominated" }
+    if standing is :out { row += " out" }
+    if votes.bottom.to_int() != 1 { row += " exactly {mixed(votes)}" }
+    if standing is not :out or was[proposal] != votes { rows.push(row) }
+  }
+
+  if at > 0 and was == now { rows = ["No votes move."] }
+  cast = election.ballots.size
+  exhausted = ratio(cast).minus(active).minus(retained)
+  rows.push(
+    "Active {mixed(active)} + retained {mixed(retained)} + exhausted {mixed(exhausted)} = {cast}"
+  )
+
+  rows
+}
+
+fn mixed(votes: Ratio) -> Text {
+  var whole = 0, rest = copy votes
+  while rest.minus(ratio(1)).top.sign() >= 0 {
+    whole += 1
+    rest = rest.minus(ratio(1))
+  }
+
+  if whole == 0 or rest == ratio(0) { votes.written() } else { "{whole} {rest.written()}" }
+}
+
+fn rounded(votes: Ratio) -> Text {
+  thousandths = votes.top.mul_int(1000).div_rounded(votes.bottom, :half_even)?.to_int()
+    else panic("there are few votes")
+  "{thousandths / 1000}.{(thousandths % 1000).zero_pad(3)}"
+}
+
+// The random elections call each proposal P and its position.
+fn names(proposals: [Int]) -> Text { proposals.map(proposal => "P{proposal}").join(", ") }
+
+fn counted(number: Int, noun: Str) -> Text { "{number} {noun}{if number == 1 { "" } else { "s" }}" }
+
+// `group_sizes` lists the departments first.
+fn kind_of_group(election: Election, at: Int) -> Str {
+  if at < election.departments.size { "department" } else { "career stage" }
+}
