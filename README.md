@@ -107,4 +107,5 @@ Only tested:
 - That a sound election is counted to the end, and the reason that's given for a refusal.
 - The printed report. Every line of it, with each figure and reason, is compared with the model's,
   for 3,000 small elections and 300 of nineteen proposals.
-- Reading the JSON.
+- That the report doesn't depend on who cast which ballot, and that no name can add a line to it.
+- Reading the JSON, and the command's exit codes.

@@ -66,3 +66,8 @@ test "a number out of range, a blank name and a misspelled field are refused as 
   )
   expect refusal_after(before, after).contains(complaint)
 }
+
+test "a field that's written twice can't hide a conflict or lift a cap" {
+  expect refusal_after(`"ballots":`, `"conflicts": [], "ballots":`).contains("appears twice")
+  expect refusal_after(`"cap": 1`, `"cap": 1, "cap": null`).contains("appears twice")
+}

@@ -35,6 +35,11 @@ test "a faulty election ends with 1, and nothing is published" with scenarios {
     expect run_command("-", input: election_json.replace(`["A"]`, `["A", "A"]`))
       == CommandResult { exit_code: 1, stderr: "nominate: \"Ann\" ranks \"A\" more than once\n" }
 
+    expect run_command("-", input: election_json.replace(`["A"]`, `[]`)) == CommandResult {
+      exit_code: 1,
+      stderr: "nominate: no ballot ranks a proposal that its reviewer may vote for\n",
+    }
+
     result = run_command("-", input: election_json.replace(`"conflicts": [],`, ""))
     expect result.exit_code == 1 and result.stdout == "" and result.stderr.contains("conflicts")
   })

@@ -1,5 +1,7 @@
+import random
 import ./count
 import ./election { Group }
+import ./model { full_size_election }
 import ./samples { election_of }
 
 fn report_of(election: Election) -> Text { text(election, count.run(election)) }
@@ -91,4 +93,34 @@ test "a name or a title can't forge a line" {
 
 test "a surplus that's all exhausted is still shown as a move" {
   expect not report_of(election_of(1, ["A"], ["2 A"])).contains("No votes move")
+}
+
+test "no id, title or group's name adds a line anywhere in the report" {
+  election = full_size_election(each(2100..2200))
+  var hostile = copy election
+  for edit group in hostile.departments { group.name = "{group.name}\n" }
+  for edit group in hostile.career_stages { group.name = "{group.name}\n" }
+  for edit conflict in hostile.conflicts { conflict.proposal = "{conflict.proposal}\n" }
+  for edit ballot in hostile.ballots { ballot.ranking = ballot.ranking.map(name => "{name}\n") }
+  for edit proposal in hostile.proposals {
+    proposal.id = "{proposal.id}\n"
+    proposal.title += "\n"
+    proposal.department = "{proposal.department}\n"
+    if proposal.career_stage is some(stage) { proposal.career_stage = "{stage}\n" }
+  }
+
+  expect report_of(hostile).count("\n") == report_of(election).count("\n")
+}
+
+test "the report doesn't depend on who cast which ballot, or on the order of the ballots" {
+  seed = each(2200..2400)
+  election = full_size_election(seed)
+  var renamed = copy election, rng = random.new(seed)
+  renamed.reviewers = election.reviewers.map(reviewer => "other {reviewer}")
+  for edit ballot in renamed.ballots { ballot.reviewer = "other {ballot.reviewer}" }
+  for edit conflict in renamed.conflicts { conflict.reviewer = "other {conflict.reviewer}" }
+  rng.shuffle(edit renamed.reviewers)
+  rng.shuffle(edit renamed.ballots)
+  rng.shuffle(edit renamed.conflicts)
+  expect report_of(renamed) == report_of(election)
 }

@@ -16,6 +16,13 @@ code=0
 "$PROGRAM" missing.json 2> error || code=$?
 [ "$code" = 2 ] || fail "a missing file ended with $code"
 
+# A report that's cut short mustn't pass for the whole count.
+if [ -w /dev/full ]; then
+  code=0
+  "$PROGRAM" - < "$example" > /dev/full 2> error || code=$?
+  [ "$code" = 3 ] || fail "a report that couldn't be written ended with $code"
+fi
+
 # 200 proposals from 20 departments, each capped at one. All 2,000 reviewers rank P1 first, but have
 # a conflict with it. P200 is the only early-career proposal, and nobody ranks it.
 awk 'BEGIN {
