@@ -274,9 +274,17 @@ pub fn Ledger.tally(self) -> Tally {
 }
 
 // Converts one of this tally's amounts from units to votes.
-pub fn Tally.in_votes(self, amount: Nat) -> Fraction { Fraction(amount, @per_vote) }
+pub fn Tally.in_votes(self, amount: Nat) -> Fraction {
+  claim is_worth(amount.value(), @per_vote.value(), result)
 
-pub fn Tally.votes(self, proposal: Position) -> Fraction { @in_votes(@held[proposal]) }
+  Fraction(amount, @per_vote)
+}
+
+pub fn Tally.votes(self, proposal: Position) -> Fraction {
+  claim @gives_exactly(proposal, result)
+
+  @in_votes(@held[proposal])
+}
 
 // Returns the share of the proposal's votes that's above the quota, or none if it has no surplus.
 pub fn Tally.surplus_share(self, proposal: Position, quota: Fraction) -> Fraction? {
