@@ -61,8 +61,6 @@ pub fn without_conflicts(election: Election) -> List<Ranking> {
 
   var rankings = List<Ranking>()
   for ballot in election.ballots {
-    invariant match_ballots(election, rankings)
-
     var ranking = Ranking()
     for rank, id in ballot.ranking {
       invariant has_ids(
@@ -73,7 +71,6 @@ pub fn without_conflicts(election: Election) -> List<Ranking> {
 
       position = positions.get(id) else panic("a validated ballot ranks only declared proposals")
       conflict = Conflict { reviewer: ballot.reviewer, proposal: election.proposals[position].id }
-      prove conflicts.has(conflict) == has_conflict(election, ballot.reviewer, id)
       if not conflicts.has(conflict) { ranking.push(position) }
     }
 

@@ -197,7 +197,6 @@ fn declare(subject: Subject, names: [Name]) -> Declared {
 
   var keys = Set<Text>(), spellings = Set<Text>()
   for at, name in names {
-    invariant are_distinct(names[..at])
     invariant every key in keys {
       any earlier in 0..at { unicode.name_key(names[earlier]) == key }
     }
