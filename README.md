@@ -91,21 +91,30 @@ Proved of every outcome that `count.run` returns:
 Also proved:
 
 - Removing conflicts drops just the conflicted preferences, and keeps the rest in order.
-- An election is refused if a name is undeclared or declared twice, a proposal lacks the career stage
-  that it needs, a reviewer votes twice or ranks a proposal twice, or no ballot has a usable
-  preference. No other election is refused.
+- An election is refused if a name is undeclared or declared twice, a proposal lacks the career
+  stage that it needs, a reviewer votes twice or ranks a proposal twice, or no ballot has a usable
+  preference. No other `Election` is refused.
 
-Checked on every call: reducing a fraction to its lowest terms leaves its value alone.
+The proofs begin at the `Election` and stop at the `Outcome`, so they cover neither the JSON nor the
+printed report. They're about counts that end, and rely on the claims of Stet's own packages, such
+as `big`. They take nothing on trust from the search for the best list, and so don't show that it
+finds one.
+
+Checked on every call: reducing a fraction to its lowest terms leaves its value alone. What's proved
+of the quota, and of amounts that are read as fractions, rests on that check.
 
 Only tested:
 
-- Who wins, and the votes at each stage. These are compared with a separate slow model, on thousands
-  of random elections of up to seven proposals, and on 300 of nineteen.
-- That no list within the caps fills more places or more reserved places, by trying every list in
-  3,000 small elections and in 1,000 of nineteen proposals, for three to five places.
+- Who wins, and the votes at each stage: that the strongest proposal is nominated and the weakest
+  eliminated, how ties are settled, and that a surplus takes the same share of each ballot. These
+  are compared with a separate slow model, on 3,000 random elections of up to seven proposals, on
+  300 of nineteen, and on the example.
+- That reserved places are filled where they can be, and that no place is wasted. The nominees are
+  compared with every list that the caps allow, in 3,000 small elections, and in 1,000 of nineteen
+  proposals for three to five places.
 - That without limits each bloc of reviewers gets its share, at both sizes.
-- That a sound election is counted to the end, and the reason that's given for a refusal.
+- That the count of a sound election ends, and doesn't panic.
 - The printed report. Every line of it, with each figure and reason, is compared with the model's,
   for 3,000 small elections and 300 of nineteen proposals.
 - That the report doesn't depend on who cast which ballot, and that no name can add a line to it.
-- Reading the JSON, and the command's exit codes.
+- Reading the JSON, the reason that's given for a refusal, and the command's exit codes.
