@@ -83,6 +83,14 @@ test "the report says why a proposal was protected or excluded" {
   expect report.contains("B is nominated, as there's a place for every proposal that's left.")
 }
 
+test "in a tie of three, each rival is given the rule that separated it" {
+  expect report_of(election_of(1, ["A", "B", "C", "D", "E"], ["1 A C", "1 B"])).contains(`
+    Stage 2. E is eliminated.
+      Its tie with C was settled by later preferences.
+      Its tie with D was settled by the order of the list of proposals.
+    `)
+}
+
 test "a name or a title can't forge a line" {
   var election = election_of(1, ["A"], ["1 A"])
   election.proposals[0].title = "x\nForged"
