@@ -35,6 +35,7 @@ test "those reports give every kind of reason" {
     "settled by the votes at stage",
     "settled by later preferences",
     "settled by the order",
+    "later preferences.\n  Its tie",
     "there's a place for every proposal",
     "No votes move",
   ] {
@@ -186,21 +187,27 @@ fn full_group(election: Election, step: Step, proposal: Int) -> Text {
   panic("a capped proposal would break a cap")
 }
 
-// Applies each rule for ties in turn, until one of them leaves the chosen proposal with no rival.
+// Applies each rule for ties in turn, and names the rivals that it separates from the chosen one.
 fn tie_lines(model: Model, at: Int, chosen: Int, candidates: [Int]) -> List<Text> {
-  rivals = candidates.filter(it => it != chosen and model.sheet[at][it] == model.sheet[at][chosen])
-  if rivals.is_empty() { return [] }
-
-  opening = "Its tie with {names(rivals.sorted())} was settled by"
-  var level = rivals
+  var level =
+    candidates.filter(it => it != chosen and model.sheet[at][it] == model.sheet[at][chosen])
+  var lines = List<Text>()
   for stage in reverse 0..at {
-    level.retain(it => model.sheet[stage][it] == model.sheet[stage][chosen])
-    if level.is_empty() { return ["{opening} the votes at stage {stage + 1}."] }
+    votes = model.sheet[stage]
+    lines += settle(edit level, "the votes at stage {stage + 1}", it => votes[it] != votes[chosen])
   }
 
-  level.retain(it => ranks_given(model, it) == ranks_given(model, chosen))
-  if level.is_empty() { return ["{opening} later preferences."] }
-  ["{opening} the order of the list of proposals."]
+  ranks = ranks_given(model, chosen)
+  lines += settle(edit level, "later preferences", it => ranks_given(model, it) != ranks)
+  lines + settle(edit level, "the order of the list of proposals", _ => true)
+}
+
+// Removes the rivals that this rule separates, and returns a line about them if there are any.
+fn settle(edit level: List<Int>, rule: Str, separates: fn(Int) -> Bool) -> List<Text> {
+  separated = level.filter(it => separates(it))
+  level.retain(it => not separated.has(it))
+  if separated.is_empty() { return [] }
+  ["Its tie with {names(separated.sorted())} was settled by {rule}."]
 }
 
 fn ranks_given(model: Model, proposal: Int) -> List<Int> {
