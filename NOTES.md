@@ -34,8 +34,8 @@
 - Winners are nominated one at a time, strongest first, and each surplus moves at once. So a surplus
   can reach a proposal that's already over the quota.
 - A protected proposal keeps its votes, and has no place until it's nominated like any other.
-- When several proposals are tied, the report lists them all, but names only the rule that separated
-  the chosen one from its last rival.
+- When several proposals are tied, the report gives each rival with the rule that separated it from
+  the chosen one.
 - A conflict only stops that reviewer's vote. Their later preferences move up.
 - A reviewer needn't vote, and a ballot may be empty. It can't rank two proposals equally.
 - An election in which no ballot has a usable preference is refused.

@@ -429,7 +429,7 @@ test "the random elections reach every kind of event" {
   events = List
     .filled_by(300, seed => count.run(random_election(seed)))
     .flat_map(outcome => outcome.stages.map(stage => stage.event))
-  expect events.any(event => event is :exceeded_quota(choice, _) and choice.tie is not none)
+  expect events.any(event => event is :exceeded_quota(choice, _) and choice.ties.size > 0)
   expect events.any(event => event is :unopposed(_))
   expect events.any(event => event is :capped(_))
   expect events.any(event => event is :blocked(_))

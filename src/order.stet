@@ -10,9 +10,11 @@ import ./election { Position }
 // Stages are numbered from 1.
 pub type Tiebreak = earlier_stage(Int) | later_preferences | list_order
 
-// `settled_by` is the rule that separated the chosen proposal from the closest of its rivals.
+// `settled_by` is the rule that separated the chosen proposal from each of these rivals.
 pub data Tie { rivals: List<Position>, settled_by: Tiebreak }
-pub data Choice { proposal: Position, tie: Tie? = none }
+
+// The ties are in the order that their rules were applied.
+pub data Choice { proposal: Position, ties: List<Tie> = [] }
 
 pub type Order {
   pub readonly strongest_first: List<Position>,
@@ -46,8 +48,11 @@ pub fn Order.first_of(self, candidates: [Position]) -> Choice {
   proposal = candidates[0]
   latest = @history.last() else panic("a choice follows a stage")
   rivals = candidates[1..].filter(rival => latest[rival] == latest[proposal])
-  closest = rivals.first() else return Choice { proposal }
-  Choice { proposal, tie: Tie { rivals, settled_by: @tiebreak(proposal, closest) } }
+
+  // The farther away a rival is in the order, the earlier the rule that separates it.
+  by_rule = rivals.reversed().group_by(rival => @tiebreak(proposal, rival))
+  ties = by_rule.map((settled_by, separated) => Tie { rivals: separated.sorted(), settled_by })
+  Choice { proposal, ties }
 }
 
 fn Order.tiebreak(self, a: Position, b: Position) -> Tiebreak {

@@ -8,7 +8,7 @@ fn Order.strongest(self) -> Choice { @first_of(@strongest_first) }
 fn Order.weakest(self) -> Choice { @first_of(@strongest_first.reversed()) }
 
 fn tied(proposal: Position, rivals: [Position], settled_by: Tiebreak) -> Choice {
-  Choice { proposal, tie: Tie { rivals: copy rivals, settled_by } }
+  Choice { proposal, ties: [Tie { rivals: copy rivals, settled_by }] }
 }
 
 test "more votes come first, whatever happened earlier" {
@@ -19,7 +19,14 @@ test "more votes come first, whatever happened earlier" {
 
 test "a tie is settled by the latest stage at which the proposals differed" {
   order = order_after([], [[2, 1, 0], [2, 3, 0], [4, 4, 0], [4, 4, 4]])
-  expect order.strongest() == tied(1, [0, 2], :earlier_stage(2))
+  expect order.strongest() == Choice {
+    proposal: 1,
+    ties: [
+      Tie { rivals: [2], settled_by: :earlier_stage(3) },
+      Tie { rivals: [0], settled_by: :earlier_stage(2) },
+    ],
+  }
+
   expect order.weakest() == tied(2, [0, 1], :earlier_stage(3))
 }
 
@@ -31,5 +38,5 @@ test "proposals that were always level are separated by later preferences" {
 test "when nothing else separates them, the one that's listed first is stronger" {
   order = order_after([[2], [1], [0]], [[1, 1, 1]])
   expect order.strongest() == tied(0, [1, 2], :list_order)
-  expect order.weakest() == tied(2, [1, 0], :list_order)
+  expect order.weakest() == tied(2, [0, 1], :list_order)
 }

@@ -7,7 +7,7 @@ import ./election { Election, Position }
 import ./ledger { Tally }
 import ./limits { Shortfall }
 import ./lookahead { Harm }
-import ./order { Choice }
+import ./order { Choice, Tiebreak }
 
 // The outcome has to come from this election.
 pub fn text(election: Election, outcome: Outcome) -> Text {
@@ -112,14 +112,17 @@ table consequence(harm: Harm) -> Str {
 }
 
 fn tie_notes(election: Election, choice: Choice) -> List<Text> {
-  tie = choice.tie else return []
-  rule: Text = match tie.settled_by {
+  choice.ties.map(
+    tie => "Its tie with {ids(election, tie.rivals)} was settled by {rule(tie.settled_by)}."
+  )
+}
+
+fn rule(tiebreak: Tiebreak) -> Text {
+  match tiebreak {
     :earlier_stage(number) => "the votes at stage {number}"
     :later_preferences => "later preferences"
     :list_order => "the order of the list of proposals"
   }
-
-  ["Its tie with {ids(election, tie.rivals.sorted())} was settled by {rule}."]
 }
 
 // A proposal that's out has a row only at the stage when its votes leave.
