@@ -91,6 +91,15 @@ test "in a tie of three, each rival is given the rule that separated it" {
     `)
 }
 
+test "a tie with a proposal that a reserved place needs is explained too" {
+  proposals = ["A law senior", "B law senior", "C art early", "D art senior"]
+  election = election_of(2, proposals, ["3 A", "3 B", "2 C", "2 D"], reserved: [("early", 1)])
+  expect report_of(election).contains(`
+    Stage 2. D is eliminated.
+      Its tie with C was settled by the order of the list of proposals.
+    `)
+}
+
 test "a name or a title can't forge a line" {
   var election = election_of(1, ["A"], ["1 A"])
   election.proposals[0].title = "x\nForged"
