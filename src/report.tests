@@ -100,6 +100,26 @@ test "a tie with a proposal that a reserved place needs is explained too" {
     `)
 }
 
+test "when a proposal is chosen over one that the votes don't put behind it, the report says why" {
+  election = full_size_election(each(2400..2700))
+  stages = count.run(election).stages
+  for at in 1..stages.size {
+    (choice, direction) = match stages[at].event {
+      :exceeded_quota(winner, _) => (winner, 1)
+      :eliminated(loser, _) => (loser, -1)
+      else => continue
+    }
+
+    held = stages[at - 1].tally.held
+    reasons = notes(election, stages[at].event).join(" ").replace(",", "")
+    for other, standing in stages[at].standings {
+      if standing is :continuing and held[other].compare(held[choice.proposal]) * direction >= 0 {
+        expect reasons.words().has(election.proposals[other].id)
+      }
+    }
+  }
+}
+
 test "a name or a title can't forge a line" {
   var election = election_of(1, ["A"], ["1 A"])
   election.proposals[0].title = "x\nForged"
