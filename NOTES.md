@@ -35,7 +35,7 @@
   can reach a proposal that's already over the quota.
 - A protected proposal keeps its votes, and has no place until it's nominated like any other.
 - When several proposals are tied, the report gives each rival with the rule that separated it from
-  the chosen one.
+  the chosen one. A rival that would have lost the tie, but is needed, is shown as protected.
 - A conflict only stops that reviewer's vote. Their later preferences move up.
 - A reviewer needn't vote, and a ballot may be empty. It can't rank two proposals equally.
 - An election in which no ballot has a usable preference is refused.

@@ -197,9 +197,9 @@ fn Rules.next_event(self, stage: Stage, order: Order, nominees: [Position]) -> E
 
 // Eliminates the weakest proposal that isn't needed.
 fn elimination(weakest_first: [Position], order: Order, harms: [Harm?]) -> Event {
-  choice = order.first_of(weakest_first.filter(proposal => harms[proposal] is none))
-  weaker = weakest_first.find(choice.proposal) else panic("the choice is one of the candidates")
-  :eliminated(choice, harmful_among(weakest_first[..weaker], harms))
+  at = weakest_first.find_where(proposal => harms[proposal] is none)
+    else panic("more proposals are continuing than the places need")
+  :eliminated(order.first_of(weakest_first[at..]), harmful_among(weakest_first[..at], harms))
 }
 
 fn harmful_among(proposals: [Position], harms: [Harm?]) -> List<Harmful> {

@@ -189,7 +189,6 @@ pub data Step {
   action: Action,
   before: List<Standing>,
   continuing: List<Int>,  // strongest first
-  spare: List<Int>,       // those of them that some best list can do without
 }
 
 pub type Action = capped(List<Int>) | hopeless(List<Int>) | won(Int) | lost(Int) | unopposed(Int)
@@ -297,7 +296,7 @@ pub fn model_count(election: Election) -> Model {
       :unopposed(continuing[0])
     }
 
-    model.steps.push(Step { action, before: model.standings, continuing, spare })
+    model.steps.push(Step { action, before: model.standings, continuing })
     match action {
       :capped(proposals) | :hopeless(proposals) => model.exclude(proposals)
       :won(proposal) => model.nominate(proposal, quota)

@@ -146,7 +146,9 @@ fn story_of(election: Election, model: Model, allowed: [List<Int>], at: Int) -> 
         "P{it} is protected: eliminating it would {harm}."
       })
 
-      ["P{loser} is eliminated."] + protected + tie_lines(model, at, loser, step.spare)
+      ["P{loser} is eliminated."]
+        + protected
+        + tie_lines(model, at, loser, step.continuing[..place])
     }
     :unopposed(it) => ["P{it} is nominated, as there's a place for every proposal that's left."]
   }
