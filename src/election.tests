@@ -37,6 +37,14 @@ test "a misspelled name can't hide a conflict" {
   expect refusal_after(`"Cy"`, `"ANN "`) == `the reviewer "ANN " is declared twice`
 }
 
+test "a name that's pasted with a no-break space isn't a second reviewer" {
+  election = sample
+    .replace(`"Ann", "Bo", "Cy"`, `"Ann Lee", "Bo", "Ann\u00a0Lee"`)
+    .replace(`"Ann", "proposal"`, `"Ann Lee", "proposal"`)
+    .replace(`"Ann", "ranking"`, `"Ann\u00a0Lee", "ranking"`)
+  expect Election.from_json(election).validate() fails :declared_twice(:reviewer, _)
+}
+
 test "a proposal can't dodge a limit" {
   expect refusal_after(`"department": "Physics"`, `"department": "physics"`)
     == `the proposal "A" names the department "physics", which isn't declared`
