@@ -45,6 +45,48 @@ test "a name that's pasted with a no-break space isn't a second reviewer" {
   expect Election.from_json(election).validate() fails :declared_twice(:reviewer, _)
 }
 
+fn sample_declaring(subject: Subject, names: [Name]) -> Election {
+  var election = Election.from_json(sample)
+  for name in names {
+    match subject {
+      :department => election.departments.push(Group { name })
+      :career_stage => election.career_stages.push(Group { name })
+      :proposal => election.proposals.push(Proposal { ..election.proposals[0], id: name })
+      :reviewer => election.reviewers.push(name)
+    }
+  }
+
+  election
+}
+
+// The first and the last character of each run that has this Unicode property.
+fn characters_with(property: Str) -> List<Char> {
+  bounds = unicode.property_ranges(property) else panic("Unicode defines the property")
+  bounds.map(code => Char.of(u32(code)) else panic("a bound is a character"))
+}
+
+// Every way to retype "José Lee" with one change of spacing, or one invisible character.
+fn look_alikes() -> List<Text> {
+  spaced = characters_with("White_Space")
+    .flat_map(c => ["José{c}Lee", "José {c}Lee", "{c}José Lee", "José Lee{c}"])
+  padded = characters_with("Default_Ignorable_Code_Point")
+    .flat_map(c => ["{c}José Lee", "Jose{c}\u{301} Lee", "José {c} Lee", "José Lee {c}"])
+  spaced + padded
+}
+
+test "names that differ only in spacing or in invisible characters are one name" {
+  subject = each(Subject.all)
+  twin = each(look_alikes())
+  expect sample_declaring(subject, ["José Lee", twin]).validate() fails :declared_twice(_, _)
+}
+
+test "names that a reader can tell apart are different names" {
+  names: List<Name> = [
+    "José Lee", "Jose Lee", "JoséLee", "Jo séLee", "José-Lee", "P2", "P²", "李明", "李朋",
+  ]
+  sample_declaring(each(Subject.all), names).validate()
+}
+
 test "a proposal can't dodge a limit" {
   expect refusal_after(`"department": "Physics"`, `"department": "physics"`)
     == `the proposal "A" names the department "physics", which isn't declared`
