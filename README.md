@@ -36,7 +36,9 @@ and with 3 if the report couldn't be written.
 Any department or career stage may have a `cap`, `reserved` places or both. Titles are optional, and
 so are career stages, but if any is declared then every proposal needs one. Each name has to be
 declared and spelled the same throughout, and unknown fields are refused, so a typo can't hide a
-conflict or dodge a cap. List the proposals in an order drawn by lot, since it settles the last ties.
+conflict or dodge a cap unless it's declared too. Even then it's refused if it differs from another
+name only in case, in spacing or in invisible characters. List the proposals in an order drawn by
+lot, since it settles the last ties.
 
 ## The count
 
@@ -117,4 +119,5 @@ Only tested:
 - The printed report. Every line of it, with each figure and reason, is compared with the model's,
   for 3,000 small elections and 300 of nineteen proposals.
 - That the report doesn't depend on who cast which ballot, and that no name can add a line to it.
+- Which names look so alike that they count as one name declared twice.
 - Reading the JSON, the reason that's given for a refusal, and the command's exit codes.

@@ -86,8 +86,14 @@ pub Refusal is Shown {
 // Reads an election from JSON. An unknown field is refused, since it may be a misspelled limit.
 pub fn Election.from_json(source: [u8]) -> Election { json.decode_strict<Election>(source) }
 
-// No name is declared twice, even in another case or with other space around it.
-spec fn are_distinct(names: [Name]) -> Bool { names.all_distinct(name => unicode.name_key(name)) }
+// Names that differ only in case, in spacing or in invisible characters have the same appearance.
+// Nobody who checks an election by eye could be relied on to tell them apart.
+fn appearance(name: Str) -> Text {
+  visible = Text.from_chars(name.char_list().filter(c => not unicode.is_default_ignorable(c)))
+  unicode.name_key(unicode.words(visible).join(" "))
+}
+
+spec fn are_distinct(names: [Name]) -> Bool { names.all_distinct(name => appearance(name)) }
 
 spec fn Election.declares_names_once(self) -> Bool {
   are_distinct(@departments.map(group => group.name))
@@ -188,7 +194,7 @@ pub fn Election.validate(self) {
 
 type Declared { subject: Subject, names: Set<Text> }
 
-// Names that differ only in case or in the space around them count as one name declared twice.
+// Names with the same appearance count as one name declared twice.
 fn declare(subject: Subject, names: [Name]) -> Declared {
   claim succeeds == are_distinct(names)
   claim if succeeds {
@@ -198,12 +204,12 @@ fn declare(subject: Subject, names: [Name]) -> Declared {
   var keys = Set<Text>(), spellings = Set<Text>()
   for at, name in names {
     invariant every key in keys {
-      any earlier in 0..at { unicode.name_key(names[earlier]) == key }
+      any earlier in 0..at { appearance(names[earlier]) == key }
     }
 
-    invariant every earlier in 0..at { keys.has(unicode.name_key(names[earlier])) }
+    invariant every earlier in 0..at { keys.has(appearance(names[earlier])) }
 
-    if not keys.add(unicode.name_key(name)) { fail Refusal.declared_twice(subject, name) }
+    if not keys.add(appearance(name)) { fail Refusal.declared_twice(subject, name) }
     spellings.add(name)
   }
 
