@@ -64,14 +64,17 @@ Nothing is rounded, so each surplus can double the length of the fractions: fill
 
 ## The library
 
-`count.run(election)` in [src/count.stet](src/count.stet) returns the nominees, the unfilled
-reserved places and every stage, or fails with a `Refusal`. Build an `Election` in code, as
-[examples/from_code.stet](examples/from_code.stet) does, or read one with `Election.from_json`.
-`report.text(election, outcome)` writes the report. None of them does any input or output.
+Add it to a Stet program with `stet add DIR university/nominate`, and `import university/nominate`.
+[nominate.stet](nominate.stet) is all that it offers. `nominate.run(election)` returns the nominees,
+the unfilled reserved places and every stage, or fails with a `Refusal`. Build an `Election` in
+code, as [examples/from_code.stet](examples/from_code.stet) does, or read one with
+`Election.from_json`. `nominate.report_text(election, outcome)` writes the report. None of them does
+any input or output.
 
 ## What's proved, and what isn't
 
-Proved of every outcome that `count.run` returns:
+`nominate.run` just calls `count.run`, in [src/count.stet](src/count.stet). Proved of every outcome
+that it returns:
 
 - The count starts with every proposal continuing. Each later stage nominates or excludes just the
   proposals that it says it does, and no decision is undone.
@@ -121,3 +124,4 @@ Only tested:
 - That the report doesn't depend on who cast which ballot, and that no name can add a line to it.
 - Which names look so alike that they count as one name declared twice.
 - Reading the JSON, the reason that's given for a refusal, and the command's exit codes.
+- That another program can add the library and count with it.

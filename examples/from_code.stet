@@ -1,6 +1,5 @@
 // Builds a small election in code, counts it, and reads the outcome.
-import /src/count
-import /src/election { Ballot, Conflict, Election, Group, Proposal }
+import nominate { Ballot, Conflict, Election, Group, Proposal }
 
 fn main() {
   election = Election {
@@ -16,7 +15,7 @@ fn main() {
     ],
   }
 
-  outcome = count.run(election)
+  outcome = nominate.run(election)
   for nominee in outcome.nominees {
     votes = outcome.stages[0].tally.votes(nominee)
     Console.print("{election.proposals[nominee].id} is nominated, with {votes} first preferences")

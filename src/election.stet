@@ -84,7 +84,9 @@ pub Refusal is Shown {
 }
 
 // Reads an election from JSON. An unknown field is refused, since it may be a misspelled limit.
-pub fn Election.from_json(source: [u8]) -> Election { json.decode_strict<Election>(source) }
+pub fn Election.from_json(source: [u8]) -> Election fails json.Error {
+  json.decode_strict<Election>(source)
+}
 
 // Names that differ only in case, in spacing or in invisible characters have the same appearance.
 // Nobody who checks an election by eye could be relied on to tell them apart.
@@ -134,7 +136,7 @@ pub spec fn Election.is_sound(self) -> Bool {
 }
 
 // Checks the names and the ballots, and fails with the first Refusal that it finds.
-pub fn Election.validate(self) {
+pub fn Election.validate(self) fails Refusal {
   claim succeeds == @is_sound()
 
   departments = declare(:department, @departments.map(group => group.name))

@@ -2,9 +2,7 @@
 import cli
 import io
 import system
-import ./count
-import ./election { Election }
-import ./report
+import /nominate { Election }
 
 // Chooses the nominees from an election in JSON, and prints them with the full count.
 data Options {
@@ -17,8 +15,8 @@ fn main() -> u8 {
   options = cli.read<Options>("nominate") catch e { return cli.report(e) }
   source = io.reader_or_stdin(options.file.path()).read_all() catch e { return complain(2, "{e}") }
   election = Election.from_json(source) catch e { return complain(1, "{e}") }
-  outcome = count.run(election) catch e { return complain(1, "{e}") }
-  io.write_stdout(report.text(election, outcome)) catch e {
+  outcome = nominate.run(election) catch e { return complain(1, "{e}") }
+  io.write_stdout(nominate.report_text(election, outcome)) catch e {
     return complain(3, "the report is incomplete: {e}")
   }
 

@@ -58,6 +58,6 @@ test "damaged input is refused or counted, and never causes a panic" (position: 
   at = Int(position) % input.size
   if byte is some(new) { input[at] = new } else { input.truncate(at) }
   election = Election.from_json(input) catch _ { return }
-  outcome = count.run(election) catch _ { return }
-  expect report.text(election, outcome).starts_with("Nominees: 1 for ")
+  outcome = nominate.run(election) catch _ { return }
+  expect nominate.report_text(election, outcome).starts_with("Nominees: 1 for ")
 }

@@ -1,0 +1,56 @@
+// Fills a funder's few nomination places from a committee's ranked ballots, by single transferable
+// vote, with caps, reserved places and conflicts of interest. This is all that other programs see.
+pub module
+
+import ./src/count
+import ./src/election as input
+import ./src/fraction
+import ./src/ledger
+import ./src/limits
+import ./src/lookahead
+import ./src/order
+import ./src/report
+
+// Returns the nominees, the unfilled reserved places and every stage of the count.
+// `count.run` has the claims that are proved of it.
+pub fn run(election: Election) -> Outcome fails Refusal { count.run(election) }
+
+// Writes the nominees and the full count. The outcome has to come from this election.
+pub fn report_text(election: Election, outcome: Outcome) -> Text { report.text(election, outcome) }
+
+// What the grants office supplies.
+pub type Election = input.Election
+pub type Group = input.Group
+pub type Proposal = input.Proposal
+pub type Conflict = input.Conflict
+pub type Ballot = input.Ballot
+pub type Name = input.Name
+pub type Places = input.Places
+pub type Limit = input.Limit
+
+// Why it can't be counted.
+pub type Refusal = input.Refusal
+pub type Subject = input.Subject
+
+// The result.
+pub type Outcome = count.Outcome
+pub type Position = input.Position
+pub type Shortfall = limits.Shortfall
+pub type Grouping = input.Grouping
+
+// The votes at each stage.
+pub type Stage = count.Stage
+pub type Standing = ledger.Standing
+pub type Tally = ledger.Tally
+pub type Parcel = ledger.Parcel
+pub type Fraction = fraction.Fraction
+
+// What happened at each stage, and why.
+pub type Event = count.Event
+pub type Choice = order.Choice
+pub type Tie = order.Tie
+pub type Tiebreak = order.Tiebreak
+pub type Capped = count.Capped
+pub type FullGroup = limits.FullGroup
+pub type Harmful = count.Harmful
+pub type Harm = lookahead.Harm
