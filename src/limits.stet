@@ -1,5 +1,5 @@
 // Compares the nominees so far with the caps and the reserved places.
-import ./election { Election, Group, Grouping, Position }
+import ./election { Election, Group, Grouping, Position, Proposal }
 
 pub data FullGroup { grouping: Grouping, group: Group }
 
@@ -14,11 +14,23 @@ spec fn places_won(
   group: Group,
 ) -> Int {
   nominees.count(
-    nominee => election.proposals.get(nominee) is some(proposal) and match grouping {
-      :department => proposal.department == group.name
-      :career_stage => proposal.career_stage is some(stage) and stage == group.name
-    }
+    nominee => election.proposals.get(nominee) is some(proposal)
+      and belongs(proposal, grouping, group)
   )
+}
+
+spec fn belongs(proposal: Proposal, grouping: Grouping, group: Group) -> Bool {
+  match grouping {
+    :department => proposal.department == group.name
+    :career_stage => proposal.career_stage is some(stage) and stage == group.name
+  }
+}
+
+spec fn is_declared(election: Election, grouping: Grouping, group: Group) -> Bool {
+  match grouping {
+    :department => election.departments.has(group)
+    :career_stage => election.career_stages.has(group)
+  }
 }
 
 pub spec fn within_caps(election: Election, nominees: [Position]) -> Bool {
@@ -30,7 +42,7 @@ pub spec fn within_caps(election: Election, nominees: [Position]) -> Bool {
     }
 }
 
-// Every group that's short of its reserved places is listed, with its true count, and no other is.
+// Every group that's short of its reserved places is listed, with its true counts, and no other is.
 pub spec fn lists_shortfalls(election: Election, nominees: [Position], list: [Shortfall]) -> Bool {
   (every group in election.departments {
     places_won(election, nominees, :department, group) >= group.reserved
@@ -41,8 +53,11 @@ pub spec fn lists_shortfalls(election: Election, nominees: [Position], list: [Sh
         or any item in list { item.grouping is :career_stage and item.group == group }
     })
     and every item in list {
-      item.nominees == places_won(election, nominees, item.grouping, item.group)
+      is_declared(election, item.grouping, item.group)
+        and item.nominees == places_won(election, nominees, item.grouping, item.group)
         and item.nominees < item.group.reserved
+        and item.proposals
+          == election.proposals.count(proposal => belongs(proposal, item.grouping, item.group))
     }
 }
 
