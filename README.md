@@ -90,6 +90,8 @@ that it returns:
 - The quota is the ballots that have a usable preference, divided by one more than the nominees. A
   proposal that's said to exceed it did so, and retains exactly the quota from then on.
 - There are no more nominees than places, and no department or career stage has more than its cap.
+- A proposal that's said to be excluded by a cap is in the group that's named, and the nominees do
+  fill that group's cap.
 - Every department or career stage that's short of its reserved places is listed, with the numbers
   of nominees and proposals that it has, and no other group is listed.
 

@@ -7,7 +7,7 @@ import ./ballots { has_usable_preference, is_free_of_conflict }
 import ./election { Election, Position, Refusal }
 import ./fraction { Fraction }
 import ./ledger { Ledger, Standing, Tally, go_to_best_choices, one_vote_each, would_leave }
-import ./limits { FullGroup, Shortfall, lists_shortfalls, within_caps }
+import ./limits { FullGroup, Shortfall, lists_shortfalls, shuts_out, within_caps }
 import ./lookahead { Harm, Lookahead }
 import ./order { Choice, Order }
 
@@ -40,6 +40,13 @@ pub spec fn respects_conflicts(election: Election, tally: Tally) -> Bool {
       and if parcel.holder is some(holder) {
         is_free_of_conflict(election, election.ballots[parcel.ballot], holder)
       }
+  }
+}
+
+// A proposal that's said to be excluded by a cap has no room beside these nominees.
+pub spec fn blames_full_groups(election: Election, nominees: [Position], event: Event) -> Bool {
+  if event is :capped(capped) {
+    every each in capped { shuts_out(election, nominees, each.by, each.proposal) }
   }
 }
 
@@ -100,6 +107,10 @@ pub fn run(election: Election) -> Outcome {
     lists_shortfalls(election, result.nominees, result.shortfalls)
   }
 
+  claim if succeeds {
+    every stage in result.stages { blames_full_groups(election, result.nominees, stage.event) }
+  }
+
   election.validate()
   rankings = ballots.without_conflicts(election)
   usable_ballots = rankings.count(ranking => not ranking.is_empty())
@@ -132,6 +143,8 @@ pub fn run(election: Election) -> Outcome {
         and last.tally.gives_more(choice.proposal, rules.quota)
     }
 
+    invariant every stage in stages { blames_full_groups(election, nominees, stage.event) }
+    invariant blames_full_groups(election, nominees, event)
     invariant shows_nominees(ledger.standings, nominees)
     invariant if stages.last() is some(last) {
       is_unbroken(stages, election.proposals.size)
@@ -167,6 +180,7 @@ type Rules { election: read Election, lookahead: Lookahead, quota: Fraction }
 // Each event takes a proposal out of the running, and keeps a best list of nominees possible.
 fn Rules.next_event(self, stage: Stage, order: Order, nominees: [Position]) -> Event {
   claim is_open(result, stage.standings)
+  claim blames_full_groups(@election, nominees, result)
   claim if result is :exceeded_quota(choice, share) {
     stage.tally.gives_more(choice.proposal, @quota)
       and would_leave(stage.tally.parcels, stage.tally.per_vote, choice.proposal, share, @quota)

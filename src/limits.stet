@@ -61,8 +61,18 @@ pub spec fn lists_shortfalls(election: Election, nominees: [Position], list: [Sh
     }
 }
 
+// The group is one of the proposal's, and these nominees have reached its cap.
+pub spec fn shuts_out(election: Election, nominees: [Position], full: FullGroup, at: Int) -> Bool {
+  is_declared(election, full.grouping, full.group)
+    and election.proposals.get(at) is some(proposal)
+    and belongs(proposal, full.grouping, full.group)
+    and full.group.cap is some(cap)
+    and places_won(election, nominees, full.grouping, full.group) >= cap
+}
+
 // Returns a group of this proposal's that has reached its cap, if there's one.
 pub fn full_group(election: Election, nominees: [Position], proposal: Position) -> FullGroup? {
+  claim if result is some(full) { shuts_out(election, nominees, full, proposal) }
   claim if result is none and within_caps(election, nominees) {
     within_caps(election, nominees + [proposal])
   }
