@@ -77,7 +77,8 @@ any input or output.
 that it returns:
 
 - The count starts with every proposal continuing. Each later stage nominates or excludes just the
-  proposals that it says it does, and no decision is undone.
+  proposals that it says it does, and no decision is undone. So there's at most one later stage
+  for each proposal, and the stages can't go on forever.
 - The nominees are different proposals. They're the ones that the last stage shows as nominated, in
   the order of the stages that nominated them.
 - At every stage, the active, retained and exhausted votes add up exactly to the ballots cast. The
@@ -120,7 +121,7 @@ Only tested:
   compared with every list that the caps allow, in 3,000 small elections, and in 1,000 of nineteen
   proposals for three to five places.
 - That without limits each bloc of reviewers gets its share, at both sizes.
-- That the count of a sound election ends, and doesn't panic.
+- That the search for the best list ends, and that the count of a sound election doesn't panic.
 - The printed report. Every line of it, with each figure and reason, is compared with the model's,
   for 3,000 small elections and 300 of nineteen proposals.
 - That the report doesn't depend on who cast which ballot, and that no name can add a line to it.

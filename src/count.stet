@@ -1,7 +1,8 @@
 // The library's entry point: `count.run` takes an election, and returns the nominees with every
 // stage of the count.
 import ./audit {
-  is_droop_quota, is_open, is_start, is_unbroken, shows_nominees, takes_effect, winners_keep_quota,
+  is_droop_quota, is_open, is_start, is_unbroken, makes_progress, shows_nominees, takes_effect,
+  undecided, winners_keep_quota,
 }
 import ./ballots { has_usable_preference, is_free_of_conflict }
 import ./election { Election, Position, Refusal }
@@ -57,6 +58,7 @@ pub fn run(election: Election) -> Outcome {
 
   // The stages are the whole count, and the nominees are the ones that it ends with.
   claim if succeeds { is_unbroken(result.stages, election.proposals.size) }
+  claim if succeeds { result.stages.size <= election.proposals.size + 1 }
   claim if succeeds {
     result.stages.last() is some(last) and shows_nominees(last.standings, result.nominees)
   }
@@ -125,6 +127,8 @@ pub fn run(election: Election) -> Outcome {
   var nominees = List<Position>(), stages = List<Stage>()
   var event = Event.first_preferences
   loop {
+    // Every pass adds a stage, so this also bounds the loop.
+    invariant stages.size + undecided(ledger.standings) <= election.proposals.size
     invariant ledger.standings.size == election.proposals.size
     invariant ledger.rankings == rankings
     invariant every stage in stages { respects_conflicts(election, stage.tally) }
@@ -165,6 +169,7 @@ pub fn run(election: Election) -> Outcome {
 
     event = rules.next_event(stage, order, nominees)
     apply(edit ledger, event)
+    proof makes_progress(event, stage.standings, ledger.standings)
     if event.nominee() is some(nominee) { nominees.push(nominee) }
   }
 
