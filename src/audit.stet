@@ -61,22 +61,6 @@ pub spec fn undecided(standings: [Standing]) -> Int {
 pub proof fn makes_progress(event: Event, before: [Standing], after: [Standing]) {
   require is_open(event, before), takes_effect(event, before, after)
   claim undecided(after) < undecided(before)
-
-  fewer_undecided(before, after)
-}
-
-proof fn fewer_undecided(before: [Standing], after: [Standing]) {
-  require after.size == before.size
-  require every at in 0..after.size { after[at] is not :continuing or before[at] is :continuing }
-  decreases after.size
-  claim undecided(after) <= undecided(before)
-  claim if any at in 0..after.size { before[at] is :continuing and after[at] is not :continuing } {
-    undecided(after) < undecided(before)
-  }
-
-  if after.size > 0 {
-    fewer_undecided(before[..after.size - 1], after[..after.size - 1])
-  }
 }
 
 // The standing that the event gives this proposal, if the event is about it.
