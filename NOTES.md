@@ -1,6 +1,12 @@
 # Notes
 
 ## Open questions about the spec
+- **Should a limit let a minority's favorite beat a majority's?** Today it can, because the quota
+  counts every place, even one that the limits have already settled. Say that there are two places,
+  and one is reserved for D. Five reviewers rank only A, four rank B then C, and four C then B. A
+  exceeds the quota of 4 1/3 and takes the only open place, though eight of the thirteen prefer both
+  B and C. A department's cap can do the same. The alternative is to fill the reserved places first,
+  and to count the open ones with their own quota. That would change who wins.
 - **What becomes of a reserved place that can't be filled?** It's reported, and goes to open
   competition, so that the university doesn't waste a nomination. If a funder wants it left empty,
   the office has to count again with fewer places.
@@ -14,6 +20,13 @@
   that the winner holds (weighted inclusive Gregory).
 - **Who settles a tie that the ballots can't?** The proposal that's listed first wins it, and the
   count says so. The office should therefore draw the order of the list by lot.
+- **Does the published count have to keep each ballot secret?** It names no reviewer, but it's
+  exact. So if just one conflict is declared, "Preferences removed: 1" shows that this reviewer
+  ranked that proposal, and the transfers can trace a lone ballot. The alternative is to publish
+  less than the full count.
+- **Will there ever be more than a dozen or so places?** Exact fractions can double in length with
+  each surplus, so a count for twenty places may not finish in useful time, and nothing refuses it.
+  The alternative is to round each transfer, which the spec rules out.
 
 ## Rules that must always hold
 1. No vote is lost or made up. At every stage, the active, retained and exhausted votes equal the

@@ -7,10 +7,11 @@ a small command that drives it.
     stet build
     tmp/main examples/nineteen-teams.json
 
-That prints the nominees, any place that couldn't be filled, and every stage of the count, but not
-how anyone voted. Give `-` to read standard input. It exits with 0 after a count, even if a place is
-unfilled, with 1 if the election is refused, with 2 for a wrong command line or an unreadable file,
-and with 3 if the report couldn't be written.
+That prints the nominees, any place that couldn't be filled, and every stage of the count. It names
+no reviewer, though the totals of a small committee can give a vote away. Give `-` to read standard
+input. It exits with 0 after a count, even if a place is unfilled, with 1 if the election is
+refused, with 2 for a wrong command line or an unreadable file, and with 3 if the report couldn't be
+written.
 
 ## The election
 
@@ -58,9 +59,14 @@ continuing proposals are *active*, and those held by nominees are *retained*. A 
 the latest stage at which the proposals differed, then by second preferences, third and so on, and
 last by the order of the list. [NOTES.md](NOTES.md) has the choices that the spec left open.
 
-Nineteen proposals and fifteen ballots take a few milliseconds, and 1,000 of each about 3 seconds.
-Nothing is rounded, so each surplus can double the length of the fractions: filling 18 places from
-1,000 ballots took 5 seconds, and each further place takes several times as long.
+Nineteen proposals for four places take a few milliseconds, even with 1,000 ballots. Two things make
+a far larger count slow:
+
+- Nothing is rounded, so each surplus can double the length of the fractions. With nineteen
+  proposals and 200 ballots, 12 places took 0.03 seconds, but 18 took 10 seconds and gave a report
+  of 5 MB. Twenty places from forty proposals didn't finish in 40 seconds.
+- Looking ahead grows with the number of groups. A thousand proposals and ballots took 1 second with
+  20 departments, and 40 seconds with 200.
 
 ## The library
 
@@ -124,6 +130,7 @@ Only tested:
 - That the search for the best list ends, and that the count of a sound election doesn't panic.
 - The printed report. Every line of it, with each figure and reason, is compared with the model's,
   for 3,000 small elections and 300 of nineteen proposals.
+- That a choice which the votes alone don't explain is given a reason.
 - That the report doesn't depend on who cast which ballot, and that no name can add a line to it.
 - Which names look so alike that they count as one name declared twice.
 - Reading the JSON, the reason that's given for a refusal, and the command's exit codes.

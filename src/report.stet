@@ -1,5 +1,4 @@
-// Publishes the nominees and the full count as text. It shows totals only, and never says how a
-// reviewer voted.
+// Publishes the nominees and the full count as text. It shows totals only, and names no reviewer.
 import printf
 import unicode
 import ./count { Event, Outcome, Stage }
