@@ -1,5 +1,4 @@
-// The library's entry point: `count.run` takes an election, and returns the nominees with every
-// stage of the count.
+// The count itself: `run` takes an election, and returns the nominees with every stage.
 import ./audit {
   is_droop_quota, is_open, is_start, is_unbroken, makes_progress, shows_nominees, takes_effect,
   undecided, winners_keep_quota,
