@@ -13,6 +13,9 @@ input. It exits with 0 after a count, even if a place is unfilled, with 1 if the
 refused, with 2 for a wrong command line or an unreadable file, and with 3 if the report couldn't be
 written.
 
+The report says how many conflicts of interest were declared. It's the same whether or not a
+reviewer ranked a proposal that they have a conflict with, and wherever they ranked it.
+
 ## The election
 
 ```json
@@ -77,6 +80,9 @@ code, as [examples/from_code.stet](examples/from_code.stet) does, or read one wi
 `Election.from_json`. `nominate.report_text(election, outcome)` writes the report. None of them does
 any input or output.
 
+The outcome's `removed_preferences` is the number of preferences removed for conflicts. It's for the
+office's own records, since publishing it could show that a conflicted reviewer ranked the proposal.
+
 ## What's proved, and what isn't
 
 `nominate.run` just calls `count.run`, in [src/count.stet](src/count.stet). Proved of every outcome
@@ -131,6 +137,9 @@ Only tested:
 - The printed report. Every line of it, with each figure and reason, is compared with the model's,
   for 3,000 small elections and 300 of nineteen proposals.
 - That a choice which the votes alone don't explain is given a reason.
+- That the report is the same with conflicted preferences left out, added or moved, in 300 small
+  elections and 300 of nineteen proposals.
+- The numbers of conflicts declared and of preferences removed.
 - That the report doesn't depend on who cast which ballot, and that no name can add a line to it.
 - Which names look so alike that they count as one name declared twice.
 - Reading the JSON, the reason that's given for a refusal, and the command's exit codes.

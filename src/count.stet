@@ -15,7 +15,7 @@ pub data Outcome {
   nominees: List<Position>,     // in the order that they were nominated
   shortfalls: List<Shortfall>,  // the reserved places that couldn't be filled
   quota: Fraction,
-  removed_preferences: Int,  // for conflicts of interest
+  removed_preferences: Int,  // for conflicts of interest, and not to be published
   stages: List<Stage>,
 }
 

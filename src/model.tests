@@ -392,6 +392,24 @@ test "a reviewer changes nothing by putting their conflicts first" {
     == count.run(election).stages.map(stage => stage.tally.held)
 }
 
+test "the outcome gives the number of preferences that were removed" {
+  expect_removed_preferences(random_election(each(10_000..13_000)))
+}
+
+test "the outcome gives the number of preferences removed among nineteen proposals too" {
+  expect_removed_preferences(full_size_election(each(1800..2100)))
+}
+
+fn expect_removed_preferences(election: Election) {
+  removed = election.conflicts.count(
+    conflict => election.ballots.any(
+      ballot => ballot.reviewer == conflict.reviewer and ballot.ranking.has(conflict.proposal)
+    )
+  )
+
+  expect count.run(election).removed_preferences == removed
+}
+
 test "without limits, reviewers who put the same proposals first get their share of the places" {
   election = random_election(each(8000..10_000), has_limits: false)
   expect_fair_shares(election, subsets(election.proposals.size))

@@ -46,9 +46,10 @@ fn describe_shortfall(shortfall: Shortfall) -> Text {
     + "{shortfall.grouping.noun} {group.name}. {reason}"
 }
 
+// The number of preferences removed is left out, since it could give a conflicted reviewer away.
 fn basis(election: Election, outcome: Outcome) -> Text {
   line("Ballots cast: {election.ballots.size}")
-    + line("Preferences removed for conflicts of interest: {outcome.removed_preferences}")
+    + line("Conflicts of interest declared: {Set.of(election.conflicts).size}")
     + line("Quota to exceed: {outcome.quota.mixed()}")
 }
 

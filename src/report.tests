@@ -1,7 +1,7 @@
 import random
 import ./count
 import ./election { Group }
-import ./model { full_size_election }
+import ./model { full_size_election, random_election }
 import ./samples { election_of }
 
 fn report_of(election: Election) -> Text { text(election, count.run(election)) }
@@ -16,7 +16,7 @@ test "the whole report of a small count" {
       C    art  senior
 
     Ballots cast: 8
-    Preferences removed for conflicts of interest: 1
+    Conflicts of interest declared: 1
     Quota to exceed: 2 2/3
 
     Stage 1. First preferences.
@@ -160,4 +160,73 @@ test "the report doesn't depend on who cast which ballot, or on the order of the
   rng.shuffle(edit renamed.ballots)
   rng.shuffle(edit renamed.conflicts)
   expect report_of(renamed) == report_of(election)
+}
+
+test "the report doesn't show whether a reviewer ranked the proposal that they have a conflict with" {
+  ballots = [each("1 A B", "1 B A", "1 B"), "1 B A", "1 A"]
+  expect report_of(election_of(1, ["A Law", "B Law"], ballots, conflicts: [("r1", "A")])) == `
+    Nominees: 1 for 1 place
+      B    Law
+
+    Ballots cast: 3
+    Conflicts of interest declared: 1
+    Quota to exceed: 1 1/2
+
+    Stage 1. First preferences.
+      A  1.000
+      B  2.000
+      Active 3 + retained 0 + exhausted 0 = 3
+
+    Stage 2. B exceeds the quota and is nominated, passing on 1/4 of its votes.
+      A  1.250  was 1.000             exactly 1 1/4
+      B  1.500  was 2.000  nominated  exactly 1 1/2
+      Active 1 1/4 + retained 1 1/2 + exhausted 1/4 = 3
+
+    `
+}
+
+test "a conflict counts once, even if it's declared twice or its reviewer didn't vote" {
+  conflicts = [("r1", "A"), ("Di", "A"), ("r1", "A"), ("Di", "B")]
+  var election = election_of(1, ["A Law", "B Law"], [each("1 A", "1"), "1 B"], conflicts)
+  election.reviewers.push("Di")
+  expect report_of(election) == `
+    Nominees: 1 for 1 place
+      B    Law
+
+    Ballots cast: 2
+    Conflicts of interest declared: 3
+    Quota to exceed: 1/2
+
+    Stage 1. First preferences.
+      A  0.000
+      B  1.000
+      Active 1 + retained 0 + exhausted 1 = 2
+
+    Stage 2. B exceeds the quota and is nominated, passing on 1/2 of its votes.
+      A  0.000
+      B  0.500  was 1.000  nominated  exactly 1/2
+      Active 0 + retained 1/2 + exhausted 1 1/2 = 2
+
+    `
+}
+
+test "the report is the same if conflicted preferences are left out, or put anywhere" {
+  seed = each(2700..3000)
+  election = each(random_election(seed), full_size_election(seed))
+  expect report_of(with_conflicts_ranked(election, each(0.0, 0.5, 1.0), seed))
+    == report_of(election)
+}
+
+// Strikes out each conflicted preference, and with this chance ranks the proposal at random.
+fn with_conflicts_ranked(election: Election, chance: F64, seed: Int) -> Election {
+  var changed = copy election, rng = random.new(seed)
+  for conflict in election.conflicts {
+    edit ballot = changed.ballots.first_where(it => it.reviewer == conflict.reviewer) else continue
+    ballot.ranking.retain(name => name != conflict.proposal)
+    if rng.chance(chance) {
+      ballot.ranking.insert(rng.below(ballot.ranking.size + 1), conflict.proposal)
+    }
+  }
+
+  changed
 }

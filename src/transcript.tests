@@ -1,7 +1,7 @@
 // Compares every line of the printed report with what the model says it should be. Each figure is
 // the model's, and each reason is found by trying every list. Only the spacing is left out.
 import ./count
-import ./election { Election }
+import ./election { Conflict, Election }
 import ./ledger { Standing }
 import ./model {
   Model, Ratio, Step, allowed_lists, full_size_election, group_sizes, model_count, random_election,
@@ -109,15 +109,16 @@ fn result_lines(election: Election, model: Model) -> List<Text> {
 }
 
 fn basis_lines(election: Election, model: Model) -> List<Text> {
-  removed = election.conflicts.count(
-    conflict => election.ballots.any(
-      ballot => ballot.reviewer == conflict.reviewer and ballot.ranking.has(conflict.proposal)
-    )
+  pairs = election.reviewers.sum(
+    reviewer => election.proposals.count(it => election.conflicts.has(Conflict {
+      reviewer,
+      proposal: it.id,
+    }))
   )
 
   [
     "Ballots cast: {election.ballots.size}",
-    "Preferences removed for conflicts of interest: {removed}",
+    "Conflicts of interest declared: {pairs}",
     "Quota to exceed: {mixed(model.quota)}",
   ]
 }
