@@ -16,6 +16,11 @@ written.
 The report says how many conflicts of interest were declared. It's the same whether or not a
 reviewer ranked a proposal that they have a conflict with, and wherever they ranked it.
 
+A proposal can be nominated though no reviewer who may vote for it ranked it, as when a reserved
+place needs it. The report flags each one below the nominees:
+
+    Unranked: D is nominated, though no ballot has a usable preference for it.
+
 ## The election
 
 ```json
@@ -80,8 +85,9 @@ code, as [examples/from_code.stet](examples/from_code.stet) does, or read one wi
 `Election.from_json`. `nominate.report_text(election, outcome)` writes the report. None of them does
 any input or output.
 
-The outcome's `removed_preferences` is the number of preferences removed for conflicts. It's for the
-office's own records, since publishing it could show that a conflicted reviewer ranked the proposal.
+The outcome's `unranked` lists the nominees that the report flags, by their positions in the list of
+proposals. Its `removed_preferences` is the number of preferences removed for conflicts. That's for
+the office's own records, since it could show that a conflicted reviewer ranked the proposal.
 
 ## What's proved, and what isn't
 
@@ -135,10 +141,10 @@ Only tested:
 - That without limits each bloc of reviewers gets its share, at both sizes.
 - That the search for the best list ends, and that the count of a sound election doesn't panic.
 - The printed report. Every line of it, with each figure and reason, is compared with the model's,
-  for 3,000 small elections and 300 of nineteen proposals.
+  for 3,000 small elections and 500 of nineteen proposals.
 - That a choice which the votes alone don't explain is given a reason.
 - That the report is the same with conflicted preferences left out, added or moved, in 300 small
-  elections and 300 of nineteen proposals.
+  elections and 600 of nineteen proposals.
 - The numbers of conflicts declared and of preferences removed.
 - That the report doesn't depend on who cast which ballot, and that no name can add a line to it.
 - Which names look so alike that they count as one name declared twice.

@@ -11,8 +11,8 @@ import ./src/lookahead
 import ./src/order
 import ./src/report
 
-// Returns the nominees, the unfilled reserved places and every stage of the count.
-// `count.run` has the claims that are proved of it.
+// Returns the nominees, those of them that are unranked, the unfilled reserved places and every
+// stage of the count. `count.run` has the claims that are proved of it.
 pub fn run(election: Election) -> Outcome fails Refusal { count.run(election) }
 
 // Writes the nominees and the full count. The outcome has to come from this election.

@@ -79,3 +79,8 @@ pub fn without_conflicts(election: Election) -> List<Ranking> {
 
   rankings
 }
+
+// Returns those of the proposals that are in no ranking, in the same order.
+pub fn unranked_among(proposals: [Position], rankings: [Ranking]) -> List<Position> {
+  proposals.filter(proposal => not rankings.any(ranking => ranking.has(proposal)))
+}

@@ -14,6 +14,7 @@ import ./order { Choice, Order }
 pub data Outcome {
   nominees: List<Position>,     // in the order that they were nominated
   shortfalls: List<Shortfall>,  // the reserved places that couldn't be filled
+  unranked: List<Position>,     // the nominees that no ballot has a usable preference for
   quota: Fraction,
   removed_preferences: Int,  // for conflicts of interest, and not to be published
   stages: List<Stage>,
@@ -175,7 +176,8 @@ pub fn run(election: Election) -> Outcome {
   removed_preferences =
     election.ballots.sum(ballot => ballot.ranking.size) - rankings.sum(ranking => ranking.size)
   shortfalls = limits.shortfalls(election, nominees)
-  Outcome { nominees, shortfalls, quota: rules.quota, removed_preferences, stages }
+  unranked = ballots.unranked_among(nominees, rankings)
+  Outcome { nominees, shortfalls, unranked, quota: rules.quota, removed_preferences, stages }
 }
 
 // What stays the same throughout a count.

@@ -111,3 +111,11 @@ test "caps may leave places empty, and the quota is for those that can be filled
   expect run(election).quota == Fraction.of(3, 1)
   expect nominees_of(election_of(4, ["A law"], ["1 A"], caps: [("law", 0)])) == ""
 }
+
+test "a nominee is unranked unless a reviewer who may vote for it ranked it" {
+  // r1 may not vote for B or C, but r2 ranks C too. Nobody ranks D or E, and E loses.
+  conflicts = [("r1", "B"), ("r1", "C")]
+  outcome = run(election_of(4, ["A", "B", "C", "D", "E"], ["1 B C A", "1 A C"], conflicts))
+  expect outcome.nominees == [0, 2, 1, 3]
+  expect outcome.unranked == [1, 3]
+}

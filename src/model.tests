@@ -75,6 +75,13 @@ pub fn full_size_election(seed: Int, has_limits: Bool = true) -> Election {
   Election { places, departments, career_stages, proposals, reviewers, conflicts, ballots }
 }
 
+// Nineteen proposals again, but nobody ranks more than five, so some are on no ballot.
+pub fn short_ballot_election(seed: Int) -> Election {
+  var election = full_size_election(seed)
+  for edit ballot in election.ballots { ballot.ranking.truncate(5) }
+  election
+}
+
 // The earlier groups are chosen far more often than the later ones.
 fn skewed_choice(edit rng: random.Rng, groups: [Group]) -> Name? {
   if groups.is_empty() { return none }

@@ -29,6 +29,7 @@ fn nominees(election: Election, outcome: Outcome) -> Text {
   }
 
   for shortfall in outcome.shortfalls { section.add(line(describe_shortfall(shortfall))) }
+  for nominee in outcome.unranked { section.add(line(describe_unranked(id(election, nominee)))) }
   section
 }
 
@@ -44,6 +45,10 @@ fn describe_shortfall(shortfall: Shortfall) -> Text {
 
   "Unfilled: {group.reserved - shortfall.nominees} of {places(group.reserved)} reserved for the "
     + "{shortfall.grouping.noun} {group.name}. {reason}"
+}
+
+fn describe_unranked(nominee: Str) -> Text {
+  "Unranked: {nominee} is nominated, though no ballot has a usable preference for it."
 }
 
 // The number of preferences removed is left out, since it could give a conflicted reviewer away.

@@ -1,7 +1,7 @@
 import random
 import ./count
 import ./election { Group }
-import ./model { full_size_election, random_election }
+import ./model { full_size_election, random_election, short_ballot_election }
 import ./samples { election_of }
 
 fn report_of(election: Election) -> Text { text(election, count.run(election)) }
@@ -212,7 +212,7 @@ test "a conflict counts once, even if it's declared twice or its reviewer didn't
 
 test "the report is the same if conflicted preferences are left out, or put anywhere" {
   seed = each(2700..3000)
-  election = each(random_election(seed), full_size_election(seed))
+  election = each(random_election(seed), full_size_election(seed), short_ballot_election(seed))
   expect report_of(with_conflicts_ranked(election, each(0.0, 0.5, 1.0), seed))
     == report_of(election)
 }
@@ -229,4 +229,159 @@ fn with_conflicts_ranked(election: Election, chance: F64, seed: Int) -> Election
   }
 
   changed
+}
+
+test "a nominee that nobody ranked is flagged" {
+  proposals = ["A Law", "B Law", "C Law", "D Art"]
+  election = election_of(2, proposals, ["5 A", "4 B C", "4 C B"], reserved: [("Art", 1)])
+  expect report_of(election) == `
+    Nominees: 2 for 2 places
+      A    Law
+      D    Art
+    Unranked: D is nominated, though no ballot has a usable preference for it.
+
+    Ballots cast: 13
+    Conflicts of interest declared: 0
+    Quota to exceed: 4 1/3
+
+    Stage 1. First preferences.
+      A  5.000
+      B  4.000
+      C  4.000
+      D  0.000
+      Active 13 + retained 0 + exhausted 0 = 13
+
+    Stage 2. A exceeds the quota and is nominated, passing on 2/15 of its votes.
+      A  4.333  was 5.000  nominated  exactly 4 1/3
+      B  4.000
+      C  4.000
+      D  0.000
+      Active 8 + retained 4 1/3 + exhausted 2/3 = 13
+
+    Stage 3. Excluded to make room: B, C.
+      B: nominating it would leave a reserved place unfilled.
+      C: nominating it would leave a reserved place unfilled.
+      A  4.333             nominated  exactly 4 1/3
+      B  0.000  was 4.000  out
+      C  0.000  was 4.000  out
+      D  0.000
+      Active 0 + retained 4 1/3 + exhausted 8 2/3 = 13
+
+    Stage 4. D is nominated, as there's a place for every proposal that's left.
+      No votes move.
+      Active 0 + retained 4 1/3 + exhausted 8 2/3 = 13
+
+    `
+}
+
+test "a nominee is flagged whether or not a reviewer with a conflict ranked it" {
+  ballots = [each("1 D A", "1 A D", "1 A"), "2 A"]
+  election =
+    election_of(2, ["A Law", "D Art"], ballots, conflicts: [("r1", "D")], reserved: [("Art", 1)])
+  expect report_of(election) == `
+    Nominees: 2 for 2 places
+      A    Law
+      D    Art
+    Unranked: D is nominated, though no ballot has a usable preference for it.
+
+    Ballots cast: 3
+    Conflicts of interest declared: 1
+    Quota to exceed: 1
+
+    Stage 1. First preferences.
+      A  3.000
+      D  0.000
+      Active 3 + retained 0 + exhausted 0 = 3
+
+    Stage 2. A exceeds the quota and is nominated, passing on 2/3 of its votes.
+      A  1.000  was 3.000  nominated
+      D  0.000
+      Active 0 + retained 1 + exhausted 2 = 3
+
+    Stage 3. D is nominated, as there's a place for every proposal that's left.
+      No votes move.
+      Active 0 + retained 1 + exhausted 2 = 3
+
+    `
+}
+
+test "unranked nominees are flagged in order, after the empty and unfilled places" {
+  election = election_of(4, ["Z Art", "A Law", "B Law"], ["1 A"], reserved: [("Art", 2)])
+  expect report_of(election) == `
+    Nominees: 3 for 4 places
+      A    Law
+      Z    Art
+      B    Law
+    Left empty: 1 place, for want of proposals within the caps.
+    Unfilled: 1 of 2 places reserved for the department Art. It has 1 proposal.
+    Unranked: Z is nominated, though no ballot has a usable preference for it.
+    Unranked: B is nominated, though no ballot has a usable preference for it.
+
+    Ballots cast: 1
+    Conflicts of interest declared: 0
+    Quota to exceed: 1/4
+
+    Stage 1. First preferences.
+      Z  0.000
+      A  1.000
+      B  0.000
+      Active 1 + retained 0 + exhausted 0 = 1
+
+    Stage 2. A exceeds the quota and is nominated, passing on 3/4 of its votes.
+      Z  0.000
+      A  0.250  was 1.000  nominated  exactly 1/4
+      B  0.000
+      Active 0 + retained 1/4 + exhausted 3/4 = 1
+
+    Stage 3. Z is nominated, as there's a place for every proposal that's left.
+      No votes move.
+      Active 0 + retained 1/4 + exhausted 3/4 = 1
+
+    Stage 4. B is nominated, as there's a place for every proposal that's left.
+      No votes move.
+      Active 0 + retained 1/4 + exhausted 3/4 = 1
+
+    `
+}
+
+test "a nominee with a usable preference isn't flagged, even if no vote reached it" {
+  election = election_of(2, ["A Law", "C Art", "D Law"], ["1 A D", "2 C"], caps: [("Art", 0)])
+  expect report_of(election) == `
+    Nominees: 2 for 2 places
+      A    Law
+      D    Law
+
+    Ballots cast: 3
+    Conflicts of interest declared: 0
+    Quota to exceed: 1
+
+    Stage 1. First preferences.
+      A  1.000
+      C  2.000
+      D  0.000
+      Active 3 + retained 0 + exhausted 0 = 3
+
+    Stage 2. Excluded by a cap: C.
+      C: the department Art is at its cap.
+      A  1.000
+      C  0.000  was 2.000  out
+      D  0.000
+      Active 1 + retained 0 + exhausted 2 = 3
+
+    Stage 3. A is nominated, as there's a place for every proposal that's left.
+      No votes move.
+      Active 0 + retained 1 + exhausted 2 = 3
+
+    Stage 4. D is nominated, as there's a place for every proposal that's left.
+      No votes move.
+      Active 0 + retained 1 + exhausted 2 = 3
+
+    `
+}
+
+test "an unranked nominee's id can't forge a line" {
+  var election = election_of(2, ["A", "B"], ["1 A"])
+  election.proposals[1].id = "B\nForged"
+  expect report_of(election).contains("\nUnranked: B")
+  expect not report_of(election).contains("\nForged")
 }

@@ -5,7 +5,7 @@ import ./election { Conflict, Election }
 import ./ledger { Standing }
 import ./model {
   Model, Ratio, Step, allowed_lists, full_size_election, group_sizes, model_count, random_election,
-  ratio, reserved_filled,
+  ratio, reserved_filled, short_ballot_election,
 }
 import ./report
 
@@ -17,14 +17,20 @@ test "every figure and reason in a report on nineteen proposals is the model's" 
   expect_transcript(full_size_election(each(1800..2100)))
 }
 
+test "every figure and reason is the model's when the ballots are short" {
+  expect_transcript(short_ballot_election(each(3000..3200)))
+}
+
 test "those reports give every kind of reason" {
   elections = List.filled_by(300, at => full_size_election(1800 + at))
+    + List.filled_by(200, at => short_ballot_election(3000 + at))
   reports = elections.map(election => report.text(election, count.run(election))).join("")
   for words in [
     "Left empty",
     "Its cap is",
     "It has",
     "leave no room for more",
+    "Unranked",
     ": the department",
     ": the career stage",
     "nominating it would leave a reserved place unfilled",
@@ -103,6 +109,14 @@ fn result_lines(election: Election, model: Model) -> List<Text> {
       "Unfilled: {group.reserved - won} of {counted(group.reserved, "place")} reserved for the "
         + "{kind_of_group(election, at)} {group.name}. {reason}"
     )
+  }
+
+  for nominee in nominees {
+    if ranks_given(model, nominee).is_empty() {
+      lines.push(
+        "Unranked: P{nominee} is nominated, though no ballot has a usable preference for it."
+      )
+    }
   }
 
   lines

@@ -54,5 +54,6 @@ sed -n '2,5p' report > nominees
 [ "$(awk '{ print $2 }' nominees | sort -u | wc -l)" -eq 4 ] || fail "not four departments"
 grep -q '^  P200 ' nominees || fail "the reserved place wasn't filled"
 grep -q '^Unfilled: 1 of 2 places reserved' report || fail "the unfillable place wasn't reported"
+[ "$(awk '/^Unranked: / { print $2 }' report)" = P200 ] || fail "not just P200 was flagged"
 grep -q '^Conflicts of interest declared: 2000$' report || fail "conflicts were missed"
 [ "$(awk '$1 == "P1" && $2 ~ /^[0-9]/ { print $2 }' report | sort -u)" = 0.000 ] || fail "P1 got votes"

@@ -11,7 +11,7 @@ import university/nominate { Election, Outcome }
 
 const source = `
   {
-    "places": 1,
+    "places": 2,
     "departments": [{"name": "Law"}],
     "proposals": [{"id": "A", "department": "Law"}, {"id": "B", "department": "Law"}],
     "reviewers": ["Ann"],
@@ -24,10 +24,12 @@ fn main() {
   election = Election.from_json(source)
   outcome: Outcome = nominate.run(election)
   Console.print("{outcome.nominees} with {outcome.stages[0].tally.votes(1)}")
+  Console.print("unranked: {outcome.unranked}")
   Console.print(nominate.report_text(election, outcome))
 }
 END
 
 stet run src/main.stet > printed
-[ "$(head -n 2 printed)" = "[1] with 1
-Nominees: 1 for 1 place" ] || { cat printed; exit 1; }
+[ "$(head -n 3 printed)" = "[1, 0] with 1
+unranked: [0]
+Nominees: 2 for 2 places" ] || { cat printed; exit 1; }
