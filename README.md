@@ -113,6 +113,8 @@ that it returns:
   fill that group's cap.
 - Every department or career stage that's short of its reserved places is listed, with the numbers
   of nominees and proposals that it has, and no other group is listed.
+- A nominee is listed as unranked exactly when no reviewer who's free to vote for it ranked it. That
+  list is in the order of the nominees, and has no other proposal.
 
 Also proved:
 

@@ -11,6 +11,14 @@ pub spec fn is_free_of_conflict(election: Election, ballot: Ballot, proposal: In
   }
 }
 
+// Some reviewer who's free to vote for this proposal ranked it.
+pub spec fn is_ranked(election: Election, proposal: Int) -> Bool {
+  any ballot in election.ballots {
+    is_free_of_conflict(election, ballot, proposal)
+      and ballot.ranking.has(election.proposals[proposal].id)
+  }
+}
+
 spec fn has_conflict(election: Election, reviewer: Name, id: Name) -> Bool {
   any conflict in election.conflicts { conflict.reviewer == reviewer and conflict.proposal == id }
 }
@@ -83,4 +91,23 @@ pub fn without_conflicts(election: Election) -> List<Ranking> {
 // Returns those of the proposals that are in no ranking, in the same order.
 pub fn unranked_among(proposals: [Position], rankings: [Ranking]) -> List<Position> {
   proposals.filter(proposal => not rankings.any(ranking => ranking.has(proposal)))
+}
+
+// The proposals that are left in the rankings are just those that a reviewer was free to rank, and
+// did.
+pub proof fn keeps_ranked(election: Election, rankings: [Ranking]) {
+  require election.is_sound(), rankings.size == election.ballots.size
+  require match_ballots(election, rankings)
+  claim every proposal in 0..election.proposals.size {
+    is_ranked(election, proposal) == rankings.any(ranking => ranking.has(proposal))
+  }
+
+  prove election.proposals.all_distinct(proposal => proposal.id)
+  prove every at, ballot in election.ballots {
+    every proposal in 0..election.proposals.size {
+      rankings[at].has(proposal)
+        == (is_free_of_conflict(election, ballot, proposal)
+          and ballot.ranking.has(election.proposals[proposal].id))
+    }
+  }
 }

@@ -3,7 +3,7 @@ import ./audit {
   is_droop_quota, is_open, is_start, is_unbroken, makes_progress, shows_nominees, takes_effect,
   undecided, winners_keep_quota,
 }
-import ./ballots { has_usable_preference, is_free_of_conflict }
+import ./ballots { has_usable_preference, is_free_of_conflict, is_ranked }
 import ./election { Election, Position, Refusal }
 import ./fraction { Fraction }
 import ./ledger { Ledger, Standing, Tally, go_to_best_choices, one_vote_each, would_leave }
@@ -113,6 +113,11 @@ pub fn run(election: Election) -> Outcome {
     every stage in result.stages { blames_full_groups(election, result.nominees, stage.event) }
   }
 
+  // A nominee is flagged just when no reviewer who's free to vote for it ranked it.
+  claim if succeeds {
+    result.unranked == result.nominees.filter(nominee => not is_ranked(election, nominee))
+  }
+
   election.validate()
   rankings = ballots.without_conflicts(election)
   usable_ballots = rankings.count(ranking => not ranking.is_empty())
@@ -176,6 +181,7 @@ pub fn run(election: Election) -> Outcome {
   removed_preferences =
     election.ballots.sum(ballot => ballot.ranking.size) - rankings.sum(ranking => ranking.size)
   shortfalls = limits.shortfalls(election, nominees)
+  proof ballots.keeps_ranked(election, rankings)
   unranked = ballots.unranked_among(nominees, rankings)
   Outcome { nominees, shortfalls, unranked, quota: rules.quota, removed_preferences, stages }
 }
