@@ -118,7 +118,9 @@ that it returns:
 
 Also proved:
 
-- Removing conflicts drops just the conflicted preferences, and keeps the rest in order.
+- Removing conflicts drops just the conflicted preferences, and keeps the rest in order. The
+  rankings that it leaves are the same whether or not a conflict was ranked, and wherever it was.
+  That the whole report is then the same is only tested.
 - An election is refused if a name is undeclared or declared twice, a proposal lacks the career
   stage that it needs, a reviewer votes twice or ranks a proposal twice, or no ballot has a usable
   preference. No other `Election` is refused.

@@ -93,8 +93,7 @@ pub fn unranked_among(proposals: [Position], rankings: [Ranking]) -> List<Positi
   proposals.filter(proposal => not rankings.any(ranking => ranking.has(proposal)))
 }
 
-// The proposals that are left in the rankings are just those that a reviewer was free to rank, and
-// did.
+// A proposal is left in some ranking just when a reviewer who's free to vote for it ranked it.
 pub proof fn keeps_ranked(election: Election, rankings: [Ranking]) {
   require election.is_sound(), rankings.size == election.ballots.size
   require match_ballots(election, rankings)
@@ -109,5 +108,30 @@ pub proof fn keeps_ranked(election: Election, rankings: [Ranking]) {
         == (is_free_of_conflict(election, ballot, proposal)
           and ballot.ranking.has(election.proposals[proposal].id))
     }
+  }
+}
+
+// The same rankings are counted whether or not a reviewer ranks a conflict, and wherever they do.
+pub proof fn hides_conflicted_preferences(a: Election, b: Election) {
+  require a.is_sound(), a.proposals == b.proposals, a.conflicts == b.conflicts
+  require a.ballots.size == b.ballots.size
+  require every at, ballot in a.ballots {
+    usable(a, ballot.reviewer, ballot.ranking)
+      == usable(b, b.ballots[at].reviewer, b.ballots[at].ranking)
+  }
+
+  claim if without_conflicts(a) returns first and without_conflicts(b) returns second {
+    first == second
+  }
+
+  if without_conflicts(a) returns first and without_conflicts(b) returns second {
+    prove a.proposals.all_distinct(proposal => proposal.id)
+    prove every at, ranking in first {
+      ranking.size == second[at].size
+        and every rank, proposal in ranking { proposal == second[at][rank] }
+    }
+
+    prove every at, ranking in first { ranking == second[at] }
+    prove first == second
   }
 }
