@@ -65,7 +65,13 @@ stage takes the first of these steps that applies:
 Votes move to the ballot's next continuing choice, and are *exhausted* if it has none. Those held by
 continuing proposals are *active*, and those held by nominees are *retained*. A tie is settled by
 the latest stage at which the proposals differed, then by second preferences, third and so on, and
-last by the order of the list. [NOTES.md](NOTES.md) has the choices that the spec left open.
+last by the order of the list. [NOTES.md](NOTES.md) has the rules that the spec doesn't give.
+
+One quota covers open and reserved places alike, so **a cap or a reserved place can let a minority's
+favorite take an open place.** Say that there are two places, and one is reserved for D. Of thirteen
+reviewers, five rank only A, four rank B then C, and four rank C then B. A exceeds the quota of
+4 1/3 and takes the only open place, though eight of the thirteen prefer both B and C. The same
+happens with no reserved place, if A, B and C share a department that's capped at one.
 
 Nineteen proposals for four places take a few milliseconds, even with 1,000 ballots. Two things make
 a far larger count slow:

@@ -119,3 +119,10 @@ test "a nominee is unranked unless a reviewer who may vote for it ranked it" {
   expect outcome.nominees == [0, 2, 1, 3]
   expect outcome.unranked == [1, 3]
 }
+
+test "a reserved place or a cap can let a minority's favorite take the open place" {
+  proposals = ["A law", "B law", "C law", "D art"]
+  ballots = ["5 A", "4 B C", "4 C B"]
+  expect nominees_of(election_of(2, proposals, ballots, reserved: [("art", 1)])) == "A D"
+  expect nominees_of(election_of(2, proposals, ballots, caps: [("law", 1)])) == "A D"
+}
