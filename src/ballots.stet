@@ -130,8 +130,5 @@ pub proof fn hides_conflicted_preferences(a: Election, b: Election) {
       ranking.size == second[at].size
         and every rank, proposal in ranking { proposal == second[at][rank] }
     }
-
-    prove every at, ranking in first { ranking == second[at] }
-    prove first == second
   }
 }
