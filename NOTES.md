@@ -1,22 +1,29 @@
 # Notes
 
 ## Open questions about the spec
-None.
+- Is a kept place one of the limits that rule 6 gives way to? It's taken to be, since rule 9 allows
+  nothing else. Say that for two places, four reviewers rank A then C, four rank A then D, and three
+  rank B. A and B are nominated. If A then withdraws, C and D both exceed the quota in the recount,
+  but B keeps its place, so only one of them gets in.
 
 ## Rules that must always hold
-1. No vote is lost or made up. At every stage, the active, retained and exhausted votes equal the
-   ballots cast, in exact fractions.
+1. No vote is lost or made up. At every stage of every count, the active, retained and exhausted
+   votes equal the ballots cast, in exact fractions.
 2. No reviewer's vote, nor any part of it, ever reaches a proposal that they have a conflict with.
 3. No department or career stage gets more nominees than its cap, and the funder never gets more
-   nominees than it has places.
-4. A reserved place is filled whenever the proposals and the limits allow it, and one that isn't
-   filled is reported.
-5. No place is left empty that the caps would let a proposal take.
+   nominees than it has places. That holds in every recount, and for the final list.
+4. A reserved place is filled whenever the proposals and the limits allow it without unseating a
+   nominee, and one that isn't filled is reported.
+5. No place is left empty that the caps would let a remaining proposal take beside the nominees.
 6. Where no limit is in the way, reviewers who together hold more than so many quotas, and who put
-   the same proposals first, get that many of them nominated.
+   the same proposals first, get that many of them nominated. In a recount, the places that the
+   other nominees keep are such a limit.
 7. The report is the same, byte for byte, whether or not a reviewer ranked a proposal that they have
    a conflict with, and wherever they ranked it.
 8. A nominee is flagged as unranked exactly when no reviewer who is free to vote for it ranked it.
+9. A nominee loses its place only by withdrawing, and a withdrawn proposal is never a current
+   nominee.
+10. An alternate is exactly who gets the place if that nominee withdraws next.
 
 ## Other rules that a user would notice
 - One quota covers open and reserved places alike, even where a cap or a reserved place then lets a
@@ -31,7 +38,8 @@ None.
   places is refused as too large.
 - The report gives the number of conflicts declared, in plain digits, even if it's 0. Each different
   pair of a reviewer and a proposal counts once, whether or not the reviewer voted or ranked it.
-  Only the library's result gives the number of preferences removed.
+  Only the library's result gives the number of preferences removed. Both numbers include conflicts
+  with withdrawn proposals, and neither includes a preference that's struck only for a withdrawal.
 - A proposal that no ballot has a usable preference for may still be nominated. Each such nominee
   gets an "Unranked" line, in the order of the nominees, after any "Left empty" and "Unfilled"
   lines. One with a usable preference anywhere gets none, even if no vote ever reached it.
@@ -46,4 +54,15 @@ None.
 - A conflict only stops that reviewer's vote. Their later preferences move up.
 - A reviewer needn't vote, and a ballot may be empty. It can't rank two proposals equally. Ranking
   one twice is refused, even if the reviewer has a conflict with it.
-- An election in which no ballot has a usable preference is refused.
+- An election in which no ballot has a usable preference is refused, once the proposals that
+  withdrew before the count are struck out. A recount with none goes ahead, with a quota of 0.
+- A withdrawal of an unknown proposal, or a second one of the same proposal, is refused. Withdrawals
+  are checked after the ballots, in the order listed, with those before the count first.
+- Withdrawals after the count take effect one at a time. So a proposal that's listed later can still
+  be a replacement, until its own turn comes.
+- A recount fills as many places and reserved places as it can beside the other nominees, so one
+  withdrawal can bring in several replacements. They join the end of the list.
+- In a recount, step 1 still comes first, and looks only at those nominated in that recount. In
+  steps 2 and 5, unseating a nominee is the reason that's given, if it's one of several.
+- "Left empty", "Unfilled" and "Unranked" describe the final list, and "It has N proposals" leaves
+  out every withdrawn one.
