@@ -1,10 +1,48 @@
 // What has to be true of a published count. These are the terms of the claims on `count.run`, and
 // none of them runs.
 import ./ballots { Ranking }
-import ./count { Event, Stage }
-import ./election { Position }
+import ./count { Event, Stage, blames_full_groups, respects_conflicts }
+import ./election { Election, Position }
 import ./fraction { Fraction }
-import ./ledger { Standing }
+import ./ledger { Standing, go_to_best_choices, one_vote_each }
+import ./limits { within_caps }
+
+// All that's proved of one count of these rankings.
+pub spec fn holds_up(
+  election: Election,
+  rankings: [Ranking],
+  quota: Fraction,
+  stages: [Stage],
+) -> Bool {
+  nominees = nominated_in(stages)
+
+  // The stages are the whole count, and the last one shows the nominees.
+  is_unbroken(stages, election.proposals.size)
+    and stages.size <= election.proposals.size + 1
+    and stages.last() is some(last)
+    and shows_nominees(last.standings, nominees)
+    and (every nominee in nominees { nominee < election.proposals.size })
+    // No vote is lost, made up or misplaced.
+    and (every stage in stages {
+      stage.tally.accounts_for(election.ballots.size)
+        and stage.tally.is_split_by(stage.standings)
+        and respects_conflicts(election, stage.tally)
+        and one_vote_each(stage.tally.parcels, election.ballots.size, stage.tally.per_vote.value())
+        and go_to_best_choices(stage.tally.parcels, rankings, stage.standings)
+    })
+    // A winner keeps the Droop quota, and no more.
+    and winners_keep_quota(stages, quota)
+    and is_droop_quota(quota, rankings, nominees.size)
+    // The limits are kept, and a cap is blamed only if it's full.
+    and within_caps(election, nominees)
+    and nominees.size <= election.places
+    and every stage in stages { blames_full_groups(election, nominees, stage.event) }
+}
+
+// The proposals that these stages nominate, in order.
+pub spec fn nominated_in(stages: [Stage]) -> [Position] {
+  stages.filter_map(stage => stage.event.nominee())
+}
 
 // The nominees are different proposals, and are just those that are shown as nominated.
 pub spec fn shows_nominees(standings: [Standing], nominees: [Position]) -> Bool {
@@ -76,7 +114,7 @@ spec fn verdict(event: Event, proposal: Int) -> Standing? {
 }
 
 // The quota is the ballots that have a preference, divided by one more than the places filled.
-pub spec fn is_droop_quota(quota: Fraction, rankings: [Ranking], filled: Int) -> Bool {
+spec fn is_droop_quota(quota: Fraction, rankings: [Ranking], filled: Int) -> Bool {
   quota.numerator.value() * (filled + 1)
     == rankings.count(ranking => ranking.size > 0) * quota.denominator.value()
 }

@@ -11,6 +11,15 @@ pub spec fn is_free_of_conflict(election: Election, ballot: Ballot, proposal: In
   }
 }
 
+// There's a ranking for each ballot, and none has a proposal that its reviewer has a conflict with.
+pub spec fn are_free_of_conflict(election: Election, rankings: [Ranking]) -> Bool {
+  rankings.size == election.ballots.size and every at, ranking in rankings {
+    every proposal in ranking {
+      is_free_of_conflict(election, election.ballots[at], proposal)
+    }
+  }
+}
+
 // Some reviewer who's free to vote for this proposal ranked it.
 pub spec fn is_ranked(election: Election, proposal: Int) -> Bool {
   any ballot in election.ballots {
@@ -50,13 +59,8 @@ spec fn match_ballots(election: Election, rankings: [Ranking]) -> Bool {
 // Returns a ranking for each ballot of a validated election. A preference for a proposal that the
 // reviewer has a conflict with is removed, and the later ones move up.
 pub fn without_conflicts(election: Election) -> List<Ranking> {
-  claim result.size == election.ballots.size
   claim match_ballots(election, result)
-  claim every at, ranking in result {
-    every proposal in ranking {
-      is_free_of_conflict(election, election.ballots[at], proposal)
-    }
-  }
+  claim are_free_of_conflict(election, result)
 
   var positions = Map<Text, Position>()
   for position, proposal in election.proposals {

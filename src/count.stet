@@ -1,12 +1,14 @@
 // The count itself: `run` takes an election, and returns the nominees with every stage.
 import ./audit {
-  is_droop_quota, is_open, is_start, is_unbroken, makes_progress, shows_nominees, takes_effect,
-  undecided, winners_keep_quota,
+  holds_up, is_open, is_start, is_unbroken, makes_progress, nominated_in, shows_nominees,
+  takes_effect, undecided, winners_keep_quota,
 }
-import ./ballots { has_usable_preference, is_free_of_conflict, is_ranked }
+import ./ballots {
+  Ranking, are_free_of_conflict, has_usable_preference, is_free_of_conflict, is_ranked,
+}
 import ./election { Election, Position, Refusal }
 import ./fraction { Fraction }
-import ./ledger { Ledger, Standing, Tally, go_to_best_choices, one_vote_each, would_leave }
+import ./ledger { Ledger, Standing, Tally, go_to_best_choices, would_leave }
 import ./limits { FullGroup, Shortfall, lists_shortfalls, shuts_out, within_caps }
 import ./lookahead { Harm, Lookahead }
 import ./order { Choice, Order }
@@ -56,61 +58,18 @@ pub fn run(election: Election) -> Outcome {
   // An election is refused just when it's faulty, or has no usable preference.
   claim succeeds == (election.is_sound() and has_usable_preference(election))
 
-  // The stages are the whole count, and the nominees are the ones that it ends with.
-  claim if succeeds { is_unbroken(result.stages, election.proposals.size) }
-  claim if succeeds { result.stages.size <= election.proposals.size + 1 }
-  claim if succeeds {
-    result.stages.last() is some(last) and shows_nominees(last.standings, result.nominees)
-  }
-
-  claim if succeeds {
-    every nominee in result.nominees { nominee < election.proposals.size }
-  }
-
-  claim if succeeds {
-    result.nominees == result.stages.filter_map(stage => stage.event.nominee())
-  }
-
-  // No vote is lost, made up or misplaced.
-  claim if succeeds {
-    every stage in result.stages { stage.tally.accounts_for(election.ballots.size) }
-  }
-
-  claim if succeeds {
-    every stage in result.stages { stage.tally.is_split_by(stage.standings) }
-  }
-
-  claim if succeeds {
-    every stage in result.stages { respects_conflicts(election, stage.tally) }
-  }
-
-  claim if succeeds {
-    every stage in result.stages {
-      one_vote_each(stage.tally.parcels, election.ballots.size, stage.tally.per_vote.value())
-    }
-  }
-
+  // The stages are a whole and honest count, and the nominees are the ones that it ends with.
   claim if succeeds and ballots.without_conflicts(election) returns usable {
-    every stage in result.stages {
-      go_to_best_choices(stage.tally.parcels, usable, stage.standings)
-    }
+    holds_up(election, usable, result.quota, result.stages)
   }
 
-  // A winner keeps the Droop quota, and no more.
-  claim if succeeds { winners_keep_quota(result.stages, result.quota) }
-  claim if succeeds and ballots.without_conflicts(election) returns usable {
-    is_droop_quota(result.quota, usable, result.nominees.size)
-  }
+  claim if succeeds { result.nominees == nominated_in(result.stages) }
 
   // The limits are kept, or reported.
   claim if succeeds { within_caps(election, result.nominees) }
   claim if succeeds { result.nominees.size <= election.places }
   claim if succeeds {
     lists_shortfalls(election, result.nominees, result.shortfalls)
-  }
-
-  claim if succeeds {
-    every stage in result.stages { blames_full_groups(election, result.nominees, stage.event) }
   }
 
   // A nominee is flagged just when no reviewer who's free to vote for it ranked it.
@@ -120,9 +79,26 @@ pub fn run(election: Election) -> Outcome {
 
   election.validate()
   rankings = ballots.without_conflicts(election)
-  usable_ballots = rankings.count(ranking => not ranking.is_empty())
-  if usable_ballots == 0 { fail Refusal.no_preferences }
+  if rankings.all(ranking => ranking.is_empty()) { fail Refusal.no_preferences }
 
+  Count { nominees, quota, stages } = take count_votes(election, rankings)
+  removed_preferences =
+    election.ballots.sum(ballot => ballot.ranking.size) - rankings.sum(ranking => ranking.size)
+  shortfalls = limits.shortfalls(election, nominees)
+  proof ballots.keeps_ranked(election, rankings)
+  unranked = ballots.unranked_among(nominees, rankings)
+  Outcome { nominees, shortfalls, unranked, quota, removed_preferences, stages }
+}
+
+pub data Count { nominees: List<Position>, quota: Fraction, stages: List<Stage> }
+
+// Counts the rankings of a validated election, from first preferences until the places are filled.
+pub fn count_votes(election: Election, rankings: [Ranking]) -> Count {
+  proved require are_free_of_conflict(election, rankings)
+  claim holds_up(election, rankings, result.quota, result.stages)
+  claim result.nominees == nominated_in(result.stages)
+
+  usable_ballots = rankings.count(ranking => not ranking.is_empty())
   var ledger = Ledger(rankings, election.proposals.size)
   var order = Order(rankings, election.proposals.size)
   lookahead = Lookahead(election)
@@ -178,12 +154,7 @@ pub fn run(election: Election) -> Outcome {
     if event.nominee() is some(nominee) { nominees.push(nominee) }
   }
 
-  removed_preferences =
-    election.ballots.sum(ballot => ballot.ranking.size) - rankings.sum(ranking => ranking.size)
-  shortfalls = limits.shortfalls(election, nominees)
-  proof ballots.keeps_ranked(election, rankings)
-  unranked = ballots.unranked_among(nominees, rankings)
-  Outcome { nominees, shortfalls, unranked, quota: rules.quota, removed_preferences, stages }
+  Count { nominees, quota: rules.quota, stages }
 }
 
 // What stays the same throughout a count.
