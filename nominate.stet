@@ -10,6 +10,7 @@ import ./src/limits
 import ./src/lookahead
 import ./src/order
 import ./src/report
+import ./src/withdrawal
 
 // Returns the nominees, those of them that are unranked, the unfilled reserved places and every
 // stage of the count. `count.run` has the claims that are proved of it.
@@ -37,6 +38,10 @@ pub type Outcome = count.Outcome
 pub type Position = input.Position
 pub type Shortfall = limits.Shortfall
 pub type Grouping = input.Grouping
+
+// What came of each withdrawal.
+pub type Withdrawal = withdrawal.Withdrawal
+pub type Effect = withdrawal.Effect
 
 // The votes at each stage.
 pub type Stage = count.Stage

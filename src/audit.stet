@@ -7,21 +7,24 @@ import ./fraction { Fraction }
 import ./ledger { Standing, go_to_best_choices, one_vote_each }
 import ./limits { within_caps }
 
-// All that's proved of one count of these rankings.
+// All that's proved of one count of these rankings, with the withdrawn proposals struck out.
 pub spec fn holds_up(
   election: Election,
   rankings: [Ranking],
+  withdrawn: [Position],
   quota: Fraction,
   stages: [Stage],
 ) -> Bool {
   nominees = nominated_in(stages)
 
   // The stages are the whole count, and the last one shows the nominees.
-  is_unbroken(stages, election.proposals.size)
+  is_unbroken(stages, election.proposals.size, withdrawn)
     and stages.size <= election.proposals.size + 1
     and stages.last() is some(last)
     and shows_nominees(last.standings, nominees)
-    and (every nominee in nominees { nominee < election.proposals.size })
+    and (every nominee in nominees {
+      nominee < election.proposals.size and not withdrawn.has(nominee)
+    })
     // No vote is lost, made up or misplaced.
     and (every stage in stages {
       stage.tally.accounts_for(election.ballots.size)
@@ -32,7 +35,7 @@ pub spec fn holds_up(
     })
     // A winner keeps the Droop quota, and no more.
     and winners_keep_quota(stages, quota)
-    and is_droop_quota(quota, rankings, nominees.size)
+    and is_droop_quota(quota, rankings, withdrawn, nominees.size)
     // The limits are kept, and a cap is blamed only if it's full.
     and within_caps(election, nominees)
     and nominees.size <= election.places
@@ -53,21 +56,28 @@ pub spec fn shows_nominees(standings: [Standing], nominees: [Position]) -> Bool 
     }
 }
 
-// The count begins with every proposal continuing, and each later stage follows from the one
-// before.
-pub spec fn is_unbroken(stages: [Stage], proposals: Int) -> Bool {
+// The count begins with the withdrawn proposals out and all the others continuing, and each later
+// stage follows from the one before.
+pub spec fn is_unbroken(stages: [Stage], proposals: Int, withdrawn: [Position]) -> Bool {
   stages.size > 0
-    and is_start(stages[0].event, stages[0].standings, proposals)
+    and is_start(stages[0].event, stages[0].standings, proposals, withdrawn)
     and every at in 1..stages.size {
       is_open(stages[at].event, stages[at - 1].standings)
         and takes_effect(stages[at].event, stages[at - 1].standings, stages[at].standings)
     }
 }
 
-pub spec fn is_start(event: Event, standings: [Standing], proposals: Int) -> Bool {
+pub spec fn is_start(
+  event: Event,
+  standings: [Standing],
+  proposals: Int,
+  withdrawn: [Position],
+) -> Bool {
   event is :first_preferences
     and standings.size == proposals
-    and every standing in standings { standing is :continuing }
+    and every proposal, standing in standings {
+      standing == if withdrawn.has(proposal) { :out } else { :continuing }
+    }
 }
 
 // The event decides at least one proposal's fate, and none that has been decided already.
@@ -113,10 +123,17 @@ spec fn verdict(event: Event, proposal: Int) -> Standing? {
   }
 }
 
-// The quota is the ballots that have a preference, divided by one more than the places filled.
-spec fn is_droop_quota(quota: Fraction, rankings: [Ranking], filled: Int) -> Bool {
+// The quota is the ballots that still have a preference, divided by one more than the places
+// filled.
+spec fn is_droop_quota(
+  quota: Fraction,
+  rankings: [Ranking],
+  withdrawn: [Position],
+  filled: Int,
+) -> Bool {
   quota.numerator.value() * (filled + 1)
-    == rankings.count(ranking => ranking.size > 0) * quota.denominator.value()
+    == rankings.count(ranking => ranking.any(proposal => not withdrawn.has(proposal)))
+      * quota.denominator.value()
 }
 
 // A proposal that's nominated for exceeding the quota did exceed it, and has exactly the quota from

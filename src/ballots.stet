@@ -37,8 +37,14 @@ spec fn usable(election: Election, reviewer: Name, ids: [Name]) -> [Name] {
   ids.filter(id => not has_conflict(election, reviewer, id))
 }
 
+// Some reviewer ranked a proposal that they may vote for, and that didn't withdraw before the
+// count.
 pub spec fn has_usable_preference(election: Election) -> Bool {
-  any ballot in election.ballots { usable(election, ballot.reviewer, ballot.ranking).size > 0 }
+  any ballot in election.ballots {
+    any id in usable(election, ballot.reviewer, ballot.ranking) {
+      not election.withdrawn_before_count.has(id)
+    }
+  }
 }
 
 // The ranking has the proposals with these ids, in the same order.
@@ -90,6 +96,12 @@ pub fn without_conflicts(election: Election) -> List<Ranking> {
   }
 
   rankings
+}
+
+// Strikes these proposals out of every ranking, so that later preferences move up.
+pub fn without_withdrawn(rankings: [Ranking], withdrawn: [Position]) -> List<Ranking> {
+  struck = Set.of(withdrawn)
+  rankings.map(ranking => ranking.filter(proposal => not struck.has(proposal)))
 }
 
 // Returns those of the proposals that are in no ranking, in the same order.

@@ -12,6 +12,7 @@ import ./ledger { Ledger, Standing, Tally, go_to_best_choices, would_leave }
 import ./limits { FullGroup, Shortfall, lists_shortfalls, shuts_out, within_caps }
 import ./lookahead { Harm, Lookahead }
 import ./order { Choice, Order }
+import ./withdrawal { Withdrawal }
 
 pub data Outcome {
   nominees: List<Position>,     // in the order that they were nominated
@@ -20,6 +21,7 @@ pub data Outcome {
   quota: Fraction,
   removed_preferences: Int,  // for conflicts of interest, and not to be published
   stages: List<Stage>,
+  withdrawals: List<Withdrawal> = [],  // in the order listed
 }
 
 // What happened, and how things stood afterward.
@@ -60,7 +62,13 @@ pub fn run(election: Election) -> Outcome {
 
   // The stages are a whole and honest count, and the nominees are the ones that it ends with.
   claim if succeeds and ballots.without_conflicts(election) returns usable {
-    holds_up(election, usable, result.quota, result.stages)
+    holds_up(
+      election,
+      usable,
+      result.withdrawals.map(each => each.proposal),
+      result.quota,
+      result.stages,
+    )
   }
 
   claim if succeeds { result.nominees == nominated_in(result.stages) }
@@ -79,29 +87,38 @@ pub fn run(election: Election) -> Outcome {
 
   election.validate()
   rankings = ballots.without_conflicts(election)
-  if rankings.all(ranking => ranking.is_empty()) { fail Refusal.no_preferences }
+  withdrawn = election.withdrawn_before_count.map(id => election.position_of(id))
+  if rankings.all(ranking => ranking.all(proposal => withdrawn.has(proposal))) {
+    fail Refusal.no_preferences
+  }
 
-  Count { nominees, quota, stages } = take count_votes(election, rankings)
+  Count { nominees, quota, stages } = take count_votes(election, rankings, withdrawn)
+  withdrawals = withdrawn.map(proposal => Withdrawal { proposal, effect: :before_count })
   removed_preferences =
     election.ballots.sum(ballot => ballot.ranking.size) - rankings.sum(ranking => ranking.size)
   shortfalls = limits.shortfalls(election, nominees)
   proof ballots.keeps_ranked(election, rankings)
   unranked = ballots.unranked_among(nominees, rankings)
-  Outcome { nominees, shortfalls, unranked, quota, removed_preferences, stages }
+  Outcome { nominees, shortfalls, unranked, quota, removed_preferences, stages, withdrawals }
 }
 
 pub data Count { nominees: List<Position>, quota: Fraction, stages: List<Stage> }
 
 // Counts the rankings of a validated election, from first preferences until the places are filled.
-pub fn count_votes(election: Election, rankings: [Ranking]) -> Count {
+// The withdrawn proposals are out from the start.
+pub fn count_votes(election: Election, rankings: [Ranking], withdrawn: [Position]) -> Count {
   proved require are_free_of_conflict(election, rankings)
-  claim holds_up(election, rankings, result.quota, result.stages)
+  claim holds_up(election, rankings, withdrawn, result.quota, result.stages)
   claim result.nominees == nominated_in(result.stages)
 
-  usable_ballots = rankings.count(ranking => not ranking.is_empty())
   var ledger = Ledger(rankings, election.proposals.size)
-  var order = Order(rankings, election.proposals.size)
-  lookahead = Lookahead(election)
+  ledger.exclude(withdrawn)
+
+  // Later preferences have to move up, since they settle ties.
+  remaining = ballots.without_withdrawn(rankings, withdrawn)
+  usable_ballots = remaining.count(ranking => not ranking.is_empty())
+  var order = Order(remaining, election.proposals.size)
+  lookahead = Lookahead(election, ledger.standings)
   places = lookahead.places
   rules = Rules { election, lookahead, quota: Fraction.of(usable_ballots, places + 1) }
 
@@ -132,11 +149,11 @@ pub fn count_votes(election: Election, rankings: [Ranking]) -> Count {
     invariant blames_full_groups(election, nominees, event)
     invariant shows_nominees(ledger.standings, nominees)
     invariant if stages.last() is some(last) {
-      is_unbroken(stages, election.proposals.size)
+      is_unbroken(stages, election.proposals.size, withdrawn)
         and is_open(event, last.standings)
         and takes_effect(event, last.standings, ledger.standings)
     } else {
-      is_start(event, ledger.standings, election.proposals.size)
+      is_start(event, ledger.standings, election.proposals.size, withdrawn)
     }
 
     invariant nominees

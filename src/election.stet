@@ -17,6 +17,7 @@ pub data Election {
   reviewers: List<Name>,
   conflicts: List<Conflict>,
   ballots: List<Ballot>,
+  withdrawn_before_count: List<Name> = [],  // proposals' ids, which ballots and conflicts may name
 }
 
 // A department or a career stage. It gets at most `cap` places, and at least `reserved` if it can.
@@ -32,6 +33,11 @@ pub Election is Json
 
 // A proposal's position in `Election.proposals`.
 pub type Position = Size
+
+// The election has to declare a proposal with this id.
+pub fn Election.position_of(self, id: Str) -> Position {
+  @proposals.find_where(proposal => proposal.id == id) else panic("a validated id is declared")
+}
 
 // The two ways that proposals are grouped. A proposal is in at most one group of each.
 pub table Grouping | noun: Str {
@@ -67,6 +73,7 @@ pub type Refusal =
   | no_career_stage(proposal: Text)
   | voted_twice(reviewer: Text)
   | ranked_twice(reviewer: Text, proposal: Text)
+  | withdrawn_twice(proposal: Text)
   | no_preferences
 
 pub Refusal is Shown {
@@ -78,6 +85,7 @@ pub Refusal is Shown {
       :no_career_stage(proposal) => "the proposal \"{proposal}\" has no career stage"
       :voted_twice(reviewer) => "\"{reviewer}\" has more than one ballot"
       :ranked_twice(reviewer, proposal) => "\"{reviewer}\" ranks \"{proposal}\" more than once"
+      :withdrawn_twice(proposal) => "the proposal \"{proposal}\" is withdrawn twice"
       :no_preferences => "no ballot ranks a proposal that its reviewer may vote for"
     }
   }
@@ -124,7 +132,8 @@ spec fn Election.admits_ballot(self, ballot: Ballot) -> Bool {
     and every id in ballot.ranking { @has_proposal(id) }
 }
 
-// Every name is declared once and spelled as it was declared, and no reviewer votes twice.
+// Every name is declared once and spelled as it was declared, no reviewer votes twice, and no
+// proposal withdraws twice.
 pub spec fn Election.is_sound(self) -> Bool {
   @declares_names_once()
     and (every proposal in @proposals { @admits_proposal(proposal) })
@@ -133,9 +142,12 @@ pub spec fn Election.is_sound(self) -> Bool {
     })
     and (every ballot in @ballots { @admits_ballot(ballot) })
     and @ballots.all_distinct(ballot => ballot.reviewer)
+    and @withdrawn_before_count.all_distinct(id => id)
+    and every id in @withdrawn_before_count { @has_proposal(id) }
 }
 
-// Checks the names and the ballots, and fails with the first Refusal that it finds.
+// Checks the names, the ballots and the withdrawals, and fails with the first Refusal that it
+// finds.
 pub fn Election.validate(self) fails Refusal {
   claim succeeds == @is_sound()
 
@@ -191,6 +203,17 @@ pub fn Election.validate(self) fails Refusal {
       proposals.insist_on(id, named_by)
       if not ranked.add(id) { fail Refusal.ranked_twice(ballot.reviewer, id) }
     }
+  }
+
+  check_withdrawals(@withdrawn_before_count, proposals)
+}
+
+fn check_withdrawals(ids: [Name], proposals: Declared) {
+  claim succeeds == (ids.all_distinct(id => id) and every id in ids { proposals.names.has(id) })
+
+  for at, id in ids {
+    proposals.insist_on(id, "a withdrawal")
+    if ids[..at].has(id) { fail Refusal.withdrawn_twice(id) }
   }
 }
 

@@ -121,3 +121,13 @@ test "a field that's written twice can't hide a conflict or lift a cap" {
   expect refusal_after(`"ballots":`, `"conflicts": [], "ballots":`).contains("appears twice")
   expect refusal_after(`"cap": 1`, `"cap": 1, "cap": null`).contains("appears twice")
 }
+
+fn refusal_with(field: Str) -> Text { refusal_after(`"places": 1`, "\"places\": 1, {field}") }
+
+test "a withdrawal names a declared proposal, once" {
+  expect refusal_with(`"withdrawn_before_count": ["B", "A"]`) == "accepted"
+  expect refusal_with(`"withdrawn_before_count": ["a"]`)
+    == `a withdrawal names the proposal "a", which isn't declared`
+  expect refusal_with(`"withdrawn_before_count": ["A", "B", "A"]`)
+    == `the proposal "A" is withdrawn twice`
+}

@@ -3,7 +3,8 @@ import ./election { Election, Group, Grouping, Position, Proposal }
 
 pub data FullGroup { grouping: Grouping, group: Group }
 
-// A group that has fewer nominees than it has reserved places.
+// A group that has fewer nominees than it has reserved places. `proposals` leaves out withdrawn
+// ones.
 pub data Shortfall { grouping: Grouping, group: Group, nominees: Int, proposals: Int }
 
 // How many of the nominees are in the group. The rules below share no helper with the code.
@@ -56,8 +57,10 @@ pub spec fn lists_shortfalls(election: Election, nominees: [Position], list: [Sh
       is_declared(election, item.grouping, item.group)
         and item.nominees == places_won(election, nominees, item.grouping, item.group)
         and item.nominees < item.group.reserved
-        and item.proposals
-          == election.proposals.count(proposal => belongs(proposal, item.grouping, item.group))
+        and item.proposals == election.proposals.count(
+          proposal => belongs(proposal, item.grouping, item.group)
+            and not election.withdrawn_before_count.has(proposal.id)
+        )
     }
 }
 
@@ -112,7 +115,10 @@ fn shortfalls_in(election: Election, nominees: [Position], grouping: Grouping) -
   for group in election.groups(grouping) {
     filled = members(election, nominees, grouping, group)
     if filled < group.reserved {
-      proposals = election.proposals.count(proposal => proposal.is_in(grouping, group))
+      proposals = election.proposals.count(
+        proposal => proposal.is_in(grouping, group)
+          and not election.withdrawn_before_count.has(proposal.id)
+      )
       found.push(Shortfall { grouping, group, nominees: filled, proposals })
     }
   }

@@ -32,8 +32,8 @@ pub type Lookahead {
 fn source(groups: [Group]) -> Size { groups.size }
 fn sink(groups: [Group]) -> Size { groups.size + 1 }
 
-// The election has to be validated.
-pub fn Lookahead.new(election: Election) -> Lookahead {
+// The election has to be validated. `start` has the standings that the count begins with.
+pub fn Lookahead.new(election: Election, start: [Standing]) -> Lookahead {
   claim result.places <= election.places
 
   // An election without career stages has its proposals flow through one that has no limits.
@@ -68,7 +68,7 @@ pub fn Lookahead.new(election: Election) -> Lookahead {
 
   // With a place for every proposal, only the caps keep any off the list.
   unlimited = Lookahead { places: cell_of.size, groups, cells, cell_of, network }
-  most = unlimited.best(List.filled(election.proposals.size, Standing.continuing)).places
+  most = unlimited.best(start).places
   Lookahead { ..unlimited, places: min(election.places, most) }
 }
 

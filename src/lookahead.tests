@@ -4,10 +4,12 @@ fn all_continuing(election: Election) -> List<Standing> {
   List.filled(election.proposals.size, Standing.continuing)
 }
 
-fn best_of(election: Election) -> Filled { Lookahead(election).best(all_continuing(election)) }
+fn lookahead_of(election: Election) -> Lookahead { Lookahead(election, all_continuing(election)) }
+
+fn best_of(election: Election) -> Filled { lookahead_of(election).best(all_continuing(election)) }
 
 fn harms_of(election: Election, new_standing: Standing) -> List<Harm?> {
-  Lookahead(election).harms(all_continuing(election), new_standing)
+  lookahead_of(election).harms(all_continuing(election), new_standing)
 }
 
 test "the only early-career proposal is needed, and so is its department's last place" {
@@ -36,7 +38,7 @@ test "when only one of two reserved places can be filled, either will do" {
 
 test "a nominee fills its group's reserved place, and frees the others" {
   lookahead =
-    Lookahead(election_of(2, ["A law", "B law", "C art", "D art"], [], reserved: [("law", 1)]))
+    lookahead_of(election_of(2, ["A law", "B law", "C art", "D art"], [], reserved: [("law", 1)]))
   expect lookahead.harms([:continuing, :continuing, :nominated, :continuing], :nominated)
     == [none, none, none, :costs_reserved_place]
   expect lookahead.harms([:nominated, :continuing, :continuing, :continuing], :nominated)

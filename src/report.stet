@@ -7,6 +7,7 @@ import ./ledger { Tally }
 import ./limits { Shortfall }
 import ./lookahead { Harm }
 import ./order { Choice, Tiebreak }
+import ./withdrawal { Effect }
 
 // The outcome has to come from this election.
 pub fn text(election: Election, outcome: Outcome) -> Text {
@@ -30,7 +31,17 @@ fn nominees(election: Election, outcome: Outcome) -> Text {
 
   for shortfall in outcome.shortfalls { section.add(line(describe_shortfall(shortfall))) }
   for nominee in outcome.unranked { section.add(line(describe_unranked(id(election, nominee)))) }
+  for each in outcome.withdrawals {
+    section.add(line("Withdrawn: {id(election, each.proposal)}, {describe_effect(each.effect)}."))
+  }
+
   section
+}
+
+fn describe_effect(effect: Effect) -> Text {
+  match effect {
+    :before_count => "before the count"
+  }
 }
 
 fn describe_shortfall(shortfall: Shortfall) -> Text {
