@@ -92,7 +92,7 @@ pub fn run(election: Election) -> Outcome {
     fail Refusal.no_preferences
   }
 
-  Count { nominees, quota, stages } = take count_votes(election, rankings, withdrawn)
+  Count { nominees, quota, stages } = take count_votes(election, rankings, withdrawn, [])
   withdrawals = withdrawn.map(proposal => Withdrawal { proposal, effect: :before_count })
   removed_preferences =
     election.ballots.sum(ballot => ballot.ranking.size) - rankings.sum(ranking => ranking.size)
@@ -105,8 +105,14 @@ pub fn run(election: Election) -> Outcome {
 pub data Count { nominees: List<Position>, quota: Fraction, stages: List<Stage> }
 
 // Counts the rankings of a validated election, from first preferences until the places are filled.
-// The withdrawn proposals are out from the start.
-pub fn count_votes(election: Election, rankings: [Ranking], withdrawn: [Position]) -> Count {
+// The withdrawn proposals are out from the start. Those in `keeping` gather votes like any other,
+// but are sure of their places.
+pub fn count_votes(
+  election: Election,
+  rankings: [Ranking],
+  withdrawn: [Position],
+  keeping: [Position],
+) -> Count {
   proved require are_free_of_conflict(election, rankings)
   claim holds_up(election, rankings, withdrawn, result.quota, result.stages)
   claim result.nominees == nominated_in(result.stages)
@@ -118,9 +124,9 @@ pub fn count_votes(election: Election, rankings: [Ranking], withdrawn: [Position
   remaining = ballots.without_withdrawn(rankings, withdrawn)
   usable_ballots = remaining.count(ranking => not ranking.is_empty())
   var order = Order(remaining, election.proposals.size)
-  lookahead = Lookahead(election, ledger.standings)
+  lookahead = Lookahead(election, with_standing(ledger.standings, keeping, :nominated))
   places = lookahead.places
-  rules = Rules { election, lookahead, quota: Fraction.of(usable_ballots, places + 1) }
+  rules = Rules { election, keeping, lookahead, quota: Fraction.of(usable_ballots, places + 1) }
 
   var nominees = List<Position>(), stages = List<Stage>()
   var event = Event.first_preferences
@@ -175,7 +181,7 @@ pub fn count_votes(election: Election, rankings: [Ranking], withdrawn: [Position
 }
 
 // What stays the same throughout a count.
-type Rules { election: read Election, lookahead: Lookahead, quota: Fraction }
+type Rules { election: read Election, keeping: [Position], lookahead: Lookahead, quota: Fraction }
 
 // Each event takes a proposal out of the running, and keeps a best list of nominees possible.
 fn Rules.next_event(self, stage: Stage, order: Order, nominees: [Position]) -> Event {
@@ -197,7 +203,11 @@ fn Rules.next_event(self, stage: Stage, order: Order, nominees: [Position]) -> E
 
   if not capped.is_empty() { return :capped(capped) }
 
-  blocked = harmful_among(continuing, @lookahead.harms(stage.standings, :nominated))
+  unfit = @crowded_out(nominees, continuing)
+  blocked = harmful_among(
+    continuing,
+    @harms(with_standing(stage.standings, unfit, :out), :nominated, unfit),
+  )
   if not blocked.is_empty() { return :blocked(blocked) }
 
   leader = order.first_of(continuing)
@@ -206,7 +216,40 @@ fn Rules.next_event(self, stage: Stage, order: Order, nominees: [Position]) -> E
   }
 
   if nominees.size + continuing.size == @lookahead.places { return :unopposed(leader.proposal) }
-  elimination(continuing.reversed(), order, @lookahead.harms(stage.standings, :out))
+  elimination(continuing.reversed(), order, @harms(stage.standings, :out, @keeping))
+}
+
+// Returns the candidates that don't fit beside the nominees and those that keep their places.
+fn Rules.crowded_out(self, nominees: [Position], candidates: [Position]) -> List<Position> {
+  seated = @keeping + nominees.filter(nominee => not @keeping.has(nominee))
+  candidates.filter(
+    proposal => not @keeping.has(proposal)
+      and (seated.size >= @lookahead.places
+        or limits.full_group(@election, seated, proposal) is not none)
+  )
+}
+
+// Looks ahead only to the lists that have every kept nominee. Changing the standing of any of
+// `unseating` would unseat one, which outranks any other harm.
+fn Rules.harms(
+  self,
+  standings: [Standing],
+  new_standing: Standing,
+  unseating: [Position],
+) -> List<Harm?> {
+  var harms = @lookahead.harms(with_standing(standings, @keeping, :nominated), new_standing)
+  for proposal in unseating { harms[proposal] = :unseats_nominee }
+  harms
+}
+
+fn with_standing(
+  standings: [Standing],
+  proposals: [Position],
+  standing: Standing,
+) -> List<Standing> {
+  var changed = copy standings
+  for proposal in proposals { changed[proposal] = standing }
+  changed
 }
 
 // Eliminates the weakest proposal that isn't needed.

@@ -126,3 +126,32 @@ test "a reserved place or a cap can let a minority's favorite take the open plac
   expect nominees_of(election_of(2, proposals, ballots, reserved: [("art", 1)])) == "A D"
   expect nominees_of(election_of(2, proposals, ballots, caps: [("law", 1)])) == "A D"
 }
+
+fn count_keeping(election: Election, keeping: [Position]) -> Count {
+  count_votes(election, ballots.without_conflicts(election), [], keeping)
+}
+
+test "a proposal that keeps its place isn't eliminated, and no favorite takes that place" {
+  recount = count_keeping(election_of(2, ["A", "B", "C", "D"], ["2 A", "2 B", "2 C"]), [3])
+  unseats = Harm.unseats_nominee
+  expect recount.stages[1].event is :eliminated(_, protected)
+    and protected == [Harmful { proposal: 3, harm: unseats }]
+
+  crowded = count_keeping(election_of(2, ["A", "B", "C"], ["5 A", "4 B"]), [2])
+  expect crowded.stages[2].event == :blocked([Harmful { proposal: 1, harm: unseats }])
+  expect crowded.nominees == [0, 2]
+}
+
+test "keeping a place outranks filling another, even a reserved one" {
+  proposals = ["A law senior", "B law early", "C art senior"]
+  election = election_of(
+    2,
+    proposals,
+    ["2 B", "2 C"],
+    caps: [("law", 1), ("senior", 1)],
+    reserved: [("early", 1)],
+  )
+  expect count_keeping(election, []).nominees == [1, 2]
+  expect count_keeping(election, [0]).nominees == [0]
+  expect count_keeping(election, [0]).quota == Fraction.of(2, 1)
+}

@@ -10,8 +10,9 @@ import graph { Network }
 import ./election { Election, Group, Position }
 import ./ledger { Standing }
 
-// What nominating or excluding a proposal would do to every list that's still possible.
-pub type Harm = costs_reserved_place | leaves_place_empty
+// What nominating or excluding a proposal would do to every list that's still possible. Only a
+// recount can unseat a nominee, and the count sees to that one without looking ahead.
+pub type Harm = costs_reserved_place | leaves_place_empty | unseats_nominee
 
 // How many places a list fills, and how many reserved ones.
 pub data Filled { places: Size, reserved: Int }
@@ -32,7 +33,8 @@ pub type Lookahead {
 fn source(groups: [Group]) -> Size { groups.size }
 fn sink(groups: [Group]) -> Size { groups.size + 1 }
 
-// The election has to be validated. `start` has the standings that the count begins with.
+// The election has to be validated. `start` has the standings that the count begins with, but shows
+// any proposals that keep their places as nominated.
 pub fn Lookahead.new(election: Election, start: [Standing]) -> Lookahead {
   claim result.places <= election.places
 

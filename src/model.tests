@@ -2,8 +2,9 @@
 // one weight, tries every list of nominees, and calls none of the library's code.
 import big { Integer }
 import random
-import ./count
-import ./election { Ballot, Conflict, Election, Group, Name, Proposal }
+import ./ballots
+import ./count { Stage }
+import ./election { Ballot, Conflict, Election, Group, Name, Position, Proposal }
 import ./ledger { Standing }
 import ./lookahead { Harm }
 
@@ -155,7 +156,7 @@ pub fn group_sizes(election: Election, list: [Int]) -> List<(Group, Int)> {
     )
 }
 
-fn is_allowed(election: Election, list: [Int]) -> Bool {
+pub fn is_allowed(election: Election, list: [Int]) -> Bool {
   list.size <= election.places
     and group_sizes(election, list).all(((group, size)) => size <= (group.cap else size))
 }
@@ -264,11 +265,17 @@ fn Model.nominate(edit self, proposal: Int, kept: Ratio) {
   @lists.retain(list => list.has(proposal))
 }
 
-pub fn model_count(election: Election) -> Model {
-  rankings = usable_rankings(election)
-  allowed = allowed_lists(election)
+// The allowed lists that have no withdrawn proposal, and every one that keeps its place.
+pub fn lists_keeping(election: Election, withdrawn: [Int], keeping: [Int]) -> List<List<Int>> {
+  allowed_lists(election)
+    .filter(list => keeping.all(it => list.has(it)) and not withdrawn.any(it => list.has(it)))
+}
+
+pub fn model_count(election: Election, withdrawn: [Int] = [], keeping: [Int] = []) -> Model {
+  rankings = usable_rankings(election).map(ranking => ranking.filter(it => not withdrawn.has(it)))
+  allowed = lists_keeping(election, withdrawn, keeping)
   best = allowed.map(list => (reserved_filled(election, list), list.size)).max()
-    else panic("[] is allowed")
+    else panic("the kept nominees alone are allowed")
   places = best.1
   quota = ratio(rankings.count(ranking => ranking.size > 0), places + 1)
   var model = Model {
@@ -280,6 +287,7 @@ pub fn model_count(election: Election) -> Model {
     quota,
   }
 
+  model.exclude(withdrawn)
   loop {
     model.add_stage()
     nominees = model.with_standing(:nominated)
@@ -329,13 +337,40 @@ test "every stage of the example agrees with the model" {
 
 fn expect_agreement(election: Election) {
   outcome = count.run(election)
-  model = model_count(election)
-  expect outcome.stages.map(stage => stage.tally.held.map(it => "{stage.tally.in_votes(it)}"))
-    == model.sheet.map(votes => votes.map(it => it.written()))
-  expect outcome.stages.last()?.standings == model.standings
-  expect outcome.nominees.map(nominee => Int(nominee)).sorted() == model.with_standing(:nominated)
+  expect_stages(election, outcome.stages, outcome.nominees, model_count(election))
+}
 
-  for at, stage in outcome.stages {
+test "every stage agrees with the model, whichever proposals withdraw or keep their places" {
+  seed = each(13_000..15_000)
+  election = random_election(seed)
+  var rng = random.new(seed)
+  withdrawn = List<Int>.filled_by(election.proposals.size, at => at).filter(_ => rng.chance(0.2))
+  lists = lists_keeping(election, withdrawn, [])
+  keeping = lists[rng.below(lists.size)].filter(_ => rng.chance(0.7))
+
+  recount = count.count_votes(
+    election,
+    ballots.without_conflicts(election),
+    withdrawn.map(it => Position(it)),
+    keeping.map(it => Position(it)),
+  )
+
+  expect keeping.all(it => recount.nominees.has(Position(it)))
+  expect_stages(
+    election,
+    recount.stages,
+    recount.nominees,
+    model_count(election, withdrawn, keeping),
+  )
+}
+
+fn expect_stages(election: Election, stages: [Stage], nominees: [Position], model: Model) {
+  expect stages.map(stage => stage.tally.held.map(it => "{stage.tally.in_votes(it)}"))
+    == model.sheet.map(votes => votes.map(it => it.written()))
+  expect stages.last()?.standings == model.standings
+  expect nominees.map(nominee => Int(nominee)).sorted() == model.with_standing(:nominated)
+
+  for at, stage in stages {
     var active = ratio(0), retained = ratio(0)
     for proposal, votes in model.sheet[at] {
       if stage.standings[proposal] is :nominated {
@@ -463,7 +498,7 @@ test "the random elections reach every kind of event" {
 test "the limits often get in the way of nineteen proposals" {
   outcomes = List.filled_by(300, seed => count.run(full_size_election(seed)))
   events = outcomes.flat_map(outcome => outcome.stages.map(stage => stage.event))
-  for harm in Harm.all {
+  for harm in [Harm.costs_reserved_place, :leaves_place_empty] {
     expect events.count(event => event is :blocked(out) and out.any(it => it.harm == harm)) >= 20
     expect events.count(event => event is :eliminated(_, kept) and kept.any(it => it.harm == harm))
       >= 20

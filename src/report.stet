@@ -125,6 +125,7 @@ fn notes(election: Election, event: Event) -> List<Text> {
 table consequence(harm: Harm) -> Str {
   :costs_reserved_place => "leave a reserved place unfilled"
   :leaves_place_empty   => "leave a place empty"
+  :unseats_nominee      => "unseat a nominee"
 }
 
 fn tie_notes(election: Election, choice: Choice) -> List<Text> {
