@@ -12,8 +12,9 @@ import ./src/order
 import ./src/report
 import ./src/withdrawal
 
-// Returns the nominees, those of them that are unranked, the unfilled reserved places and every
-// stage of the count. `count.run` has the claims that are proved of it.
+// Returns the nominees, those of them that are unranked, the unfilled reserved places, every
+// stage of the count and what came of each withdrawal. `count.run` has the claims that are proved
+// of it.
 pub fn run(election: Election) -> Outcome fails Refusal { count.run(election) }
 
 // Writes the nominees and the full count. The outcome has to come from this election.
@@ -42,6 +43,7 @@ pub type Grouping = input.Grouping
 // What came of each withdrawal.
 pub type Withdrawal = withdrawal.Withdrawal
 pub type Effect = withdrawal.Effect
+pub type Recount = withdrawal.Recount
 
 // The votes at each stage.
 pub type Stage = count.Stage

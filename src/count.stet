@@ -12,8 +12,10 @@ import ./ledger { Ledger, Standing, Tally, go_to_best_choices, would_leave }
 import ./limits { FullGroup, Shortfall, lists_shortfalls, shuts_out, within_caps }
 import ./lookahead { Harm, Lookahead }
 import ./order { Choice, Order }
-import ./withdrawal { Withdrawal }
+import ./withdrawal { Withdrawal, withdraw }
 
+// The first three fields describe the list after every withdrawal. The quota and the stages are the
+// first count's.
 pub data Outcome {
   nominees: List<Position>,     // in the order that they were nominated
   shortfalls: List<Shortfall>,  // the reserved places that couldn't be filled
@@ -21,7 +23,7 @@ pub data Outcome {
   quota: Fraction,
   removed_preferences: Int,  // for conflicts of interest, and not to be published
   stages: List<Stage>,
-  withdrawals: List<Withdrawal> = [],  // in the order listed
+  withdrawals: List<Withdrawal> = [],  // in the order listed, with those before the count first
 }
 
 // What happened, and how things stood afterward.
@@ -65,13 +67,15 @@ pub fn run(election: Election) -> Outcome {
     holds_up(
       election,
       usable,
-      result.withdrawals.map(each => each.proposal),
+      election.withdrawn_before_count.map(id => election.position_of(id)),
       result.quota,
       result.stages,
     )
   }
 
-  claim if succeeds { result.nominees == nominated_in(result.stages) }
+  claim if succeeds and election.withdrawn_after_count.is_empty() {
+    result.nominees == nominated_in(result.stages)
+  }
 
   // The limits are kept, or reported.
   claim if succeeds { within_caps(election, result.nominees) }
@@ -87,19 +91,36 @@ pub fn run(election: Election) -> Outcome {
 
   election.validate()
   rankings = ballots.without_conflicts(election)
-  withdrawn = election.withdrawn_before_count.map(id => election.position_of(id))
+  var withdrawn = election.withdrawn_before_count.map(id => election.position_of(id))
   if rankings.all(ranking => ranking.all(proposal => withdrawn.has(proposal))) {
     fail Refusal.no_preferences
   }
 
-  Count { nominees, quota, stages } = take count_votes(election, rankings, withdrawn, [])
-  withdrawals = withdrawn.map(proposal => Withdrawal { proposal, effect: :before_count })
+  first = count_votes(election, rankings, withdrawn, [])
+  var nominees = first.nominees
+  var withdrawals = withdrawn.map(proposal => Withdrawal { proposal, effect: :before_count })
+  for id in election.withdrawn_after_count {
+    proposal = election.position_of(id)
+    next = withdraw(election, rankings, withdrawn, nominees, proposal)
+    nominees = nominees.filter(nominee => nominee != proposal) + next.replacements()
+    withdrawn.push(proposal)
+    withdrawals.push(next)
+  }
+
   removed_preferences =
     election.ballots.sum(ballot => ballot.ranking.size) - rankings.sum(ranking => ranking.size)
   shortfalls = limits.shortfalls(election, nominees)
   proof ballots.keeps_ranked(election, rankings)
   unranked = ballots.unranked_among(nominees, rankings)
-  Outcome { nominees, shortfalls, unranked, quota, removed_preferences, stages, withdrawals }
+  Outcome {
+    nominees,
+    shortfalls,
+    unranked,
+    quota: first.quota,
+    removed_preferences,
+    stages: first.stages,
+    withdrawals,
+  }
 }
 
 pub data Count { nominees: List<Position>, quota: Fraction, stages: List<Stage> }

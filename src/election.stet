@@ -18,6 +18,7 @@ pub data Election {
   conflicts: List<Conflict>,
   ballots: List<Ballot>,
   withdrawn_before_count: List<Name> = [],  // proposals' ids, which ballots and conflicts may name
+  withdrawn_after_count: List<Name> = [],   // the same, in the order that they take effect
 }
 
 // A department or a career stage. It gets at most `cap` places, and at least `reserved` if it can.
@@ -37,6 +38,10 @@ pub type Position = Size
 // The election has to declare a proposal with this id.
 pub fn Election.position_of(self, id: Str) -> Position {
   @proposals.find_where(proposal => proposal.id == id) else panic("a validated id is declared")
+}
+
+pub fn Election.withdraws(self, id: Name) -> Bool {
+  @withdrawn_before_count.has(id) or @withdrawn_after_count.has(id)
 }
 
 // The two ways that proposals are grouped. A proposal is in at most one group of each.
@@ -142,8 +147,8 @@ pub spec fn Election.is_sound(self) -> Bool {
     })
     and (every ballot in @ballots { @admits_ballot(ballot) })
     and @ballots.all_distinct(ballot => ballot.reviewer)
-    and @withdrawn_before_count.all_distinct(id => id)
-    and every id in @withdrawn_before_count { @has_proposal(id) }
+    and (@withdrawn_before_count + @withdrawn_after_count).all_distinct(id => id)
+    and every id in @withdrawn_before_count + @withdrawn_after_count { @has_proposal(id) }
 }
 
 // Checks the names, the ballots and the withdrawals, and fails with the first Refusal that it
@@ -205,7 +210,7 @@ pub fn Election.validate(self) fails Refusal {
     }
   }
 
-  check_withdrawals(@withdrawn_before_count, proposals)
+  check_withdrawals(@withdrawn_before_count + @withdrawn_after_count, proposals)
 }
 
 fn check_withdrawals(ids: [Name], proposals: Declared) {

@@ -125,9 +125,9 @@ test "a field that's written twice can't hide a conflict or lift a cap" {
 fn refusal_with(field: Str) -> Text { refusal_after(`"places": 1`, "\"places\": 1, {field}") }
 
 test "a withdrawal names a declared proposal, once" {
-  expect refusal_with(`"withdrawn_before_count": ["B", "A"]`) == "accepted"
-  expect refusal_with(`"withdrawn_before_count": ["a"]`)
+  list = each(`"withdrawn_before_count"`, `"withdrawn_after_count"`)
+  expect refusal_with(list + `: ["B", "A"]`) == "accepted"
+  expect refusal_with(list + `: ["a"]`)
     == `a withdrawal names the proposal "a", which isn't declared`
-  expect refusal_with(`"withdrawn_before_count": ["A", "B", "A"]`)
-    == `the proposal "A" is withdrawn twice`
+  expect refusal_with(list + `: ["A", "B", "A"]`) == `the proposal "A" is withdrawn twice`
 }

@@ -60,6 +60,7 @@ pub spec fn lists_shortfalls(election: Election, nominees: [Position], list: [Sh
         and item.proposals == election.proposals.count(
           proposal => belongs(proposal, item.grouping, item.group)
             and not election.withdrawn_before_count.has(proposal.id)
+            and not election.withdrawn_after_count.has(proposal.id)
         )
     }
 }
@@ -116,8 +117,7 @@ fn shortfalls_in(election: Election, nominees: [Position], grouping: Grouping) -
     filled = members(election, nominees, grouping, group)
     if filled < group.reserved {
       proposals = election.proposals.count(
-        proposal => proposal.is_in(grouping, group)
-          and not election.withdrawn_before_count.has(proposal.id)
+        proposal => proposal.is_in(grouping, group) and not election.withdraws(proposal.id)
       )
       found.push(Shortfall { grouping, group, nominees: filled, proposals })
     }

@@ -45,6 +45,23 @@ test "a faulty election ends with 1, and nothing is published" with scenarios {
   })
 }
 
+test "a faulty withdrawal ends with 1" with scenarios {
+  (lists, complaint) = each(
+    (
+      `"withdrawn_after_count": ["a"],`,
+      `a withdrawal names the proposal "a", which isn't declared`,
+    ),
+    (
+      `"withdrawn_before_count": ["A"], "withdrawn_after_count": ["A"],`,
+      `the proposal "A" is withdrawn twice`,
+    ),
+  )
+  with_tool(() => {
+    expect run_command("-", input: election_json.replace(`"ballots"`, lists + `"ballots"`))
+      == CommandResult { exit_code: 1, stderr: "nominate: {complaint}\n" }
+  })
+}
+
 test "a missing file or a wrong command line ends with 2" with scenarios {
   with_tool(() => {
     expect run_command("x")

@@ -3,16 +3,24 @@ import printf
 import unicode
 import ./count { Event, Outcome, Stage }
 import ./election { Election, Position }
+import ./fraction { Fraction }
 import ./ledger { Tally }
 import ./limits { Shortfall }
 import ./lookahead { Harm }
 import ./order { Choice, Tiebreak }
-import ./withdrawal { Effect }
+import ./withdrawal { Effect, Recount }
 
 // The outcome has to come from this election.
 pub fn text(election: Election, outcome: Outcome) -> Text {
   var sections: List<Text> = [nominees(election, outcome), basis(election, outcome)]
-  for at in 0..outcome.stages.size { sections.push(stage_section(election, outcome.stages, at)) }
+  add_stages(edit sections, election, outcome.stages)
+  for each in outcome.withdrawals {
+    if each.effect is :replaced(recount) {
+      sections.push(recount_heading(election, each.proposal, recount))
+      add_stages(edit sections, election, recount.stages)
+    }
+  }
+
   sections.join("\n")
 }
 
@@ -32,15 +40,20 @@ fn nominees(election: Election, outcome: Outcome) -> Text {
   for shortfall in outcome.shortfalls { section.add(line(describe_shortfall(shortfall))) }
   for nominee in outcome.unranked { section.add(line(describe_unranked(id(election, nominee)))) }
   for each in outcome.withdrawals {
-    section.add(line("Withdrawn: {id(election, each.proposal)}, {describe_effect(each.effect)}."))
+    section.add(
+      line("Withdrawn: {id(election, each.proposal)}, {describe_effect(election, each.effect)}.")
+    )
   }
 
   section
 }
 
-fn describe_effect(effect: Effect) -> Text {
+fn describe_effect(election: Election, effect: Effect) -> Text {
   match effect {
     :before_count => "before the count"
+    :not_a_nominee => "not a nominee"
+    :not_replaced => "not replaced"
+    :replaced(recount) => "replaced by {ids(election, recount.replacements)}"
   }
 }
 
@@ -66,7 +79,20 @@ fn describe_unranked(nominee: Str) -> Text {
 fn basis(election: Election, outcome: Outcome) -> Text {
   line("Ballots cast: {election.ballots.size}")
     + line("Conflicts of interest declared: {Set.of(election.conflicts).size}")
-    + line("Quota to exceed: {outcome.quota.mixed()}")
+    + quota_line(outcome.quota)
+}
+
+fn recount_heading(election: Election, withdrawn: Position, recount: Recount) -> Text {
+  keeping: Text = if recount.keeping.is_empty() { "none" } else { ids(election, recount.keeping) }
+  line("Recount after {id(election, withdrawn)} withdrew")
+    + line("Keeping their places: {keeping}")
+    + quota_line(recount.quota)
+}
+
+fn quota_line(quota: Fraction) -> Text { line("Quota to exceed: {quota.mixed()}") }
+
+fn add_stages(edit sections: List<Text>, election: Election, stages: [Stage]) {
+  for at in 0..stages.size { sections.push(stage_section(election, stages, at)) }
 }
 
 fn stage_section(election: Election, stages: [Stage], at: Size) -> Text {
