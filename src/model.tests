@@ -83,6 +83,44 @@ pub fn short_ballot_election(seed: Int) -> Election {
   election
 }
 
+// Eight proposals for three places, from three departments and three career stages that are all
+// capped at one. So a withdrawal often leaves a place empty, which a later recount may fill.
+pub fn crossed_election(seed: Int) -> Election {
+  var rng = random.new(seed), election = random_election(seed)
+  election.places = 3
+  election.departments = random_groups(edit rng, "department", 3, true)
+  election.career_stages = random_groups(edit rng, "stage", 3, true)
+  for edit group in election.departments { group.cap = 1 }
+  for edit group in election.career_stages { group.cap = 1 }
+  election.proposals = List.filled_by(8, number => Proposal {
+    id: "P{number}",
+    department: "department {rng.below(3)}",
+    career_stage: "stage {rng.below(3)}",
+  })
+
+  election
+}
+
+// A few proposals withdraw before the count, and up to four after it. Those are most often nominees
+// of the first count, and otherwise any others, which may have become replacements by then.
+pub fn with_withdrawals(election: Election, seed: Int) -> Election {
+  var changed = copy election, rng = random.new(seed)
+  spared = usable_rankings(election).flat_map(ranking => ranking).first()  // so it isn't refused
+  for at, proposal in election.proposals {
+    if spared != at and rng.chance(0.1) { changed.withdrawn_before_count.push(proposal.id) }
+  }
+
+  ids = election.proposals.map(proposal => proposal.id)
+  nominees = nominees_of(changed).map(nominee => ids[nominee])
+  for _ in 0..=rng.below(4) {
+    pool = if rng.chance(0.6) { nominees } else { ids }
+    id = rng.choice(pool) else continue
+    if not changed.withdrawn_before_count.has(id) { changed.withdrawn_after_count.push_unique(id) }
+  }
+
+  changed
+}
+
 // The earlier groups are chosen far more often than the later ones.
 fn skewed_choice(edit rng: random.Rng, groups: [Group]) -> Name? {
   if groups.is_empty() { return none }
@@ -206,7 +244,8 @@ pub data Model {
   weights: List<Ratio>,
   standings: List<Standing>,
   kept: List<Ratio>,
-  lists: List<List<Int>>,  // the best lists of nominees that are still possible
+  allowed: List<List<Int>>,  // the lists of nominees that were possible at the start
+  lists: List<List<Int>>,    // the best lists of nominees that are still possible
   quota: Ratio,
   sheet: List<List<Ratio>> = [],
   steps: List<Step> = [],
@@ -266,7 +305,7 @@ fn Model.nominate(edit self, proposal: Int, kept: Ratio) {
 }
 
 // The allowed lists that have no withdrawn proposal, and every one that keeps its place.
-pub fn lists_keeping(election: Election, withdrawn: [Int], keeping: [Int]) -> List<List<Int>> {
+fn lists_keeping(election: Election, withdrawn: [Int], keeping: [Int]) -> List<List<Int>> {
   allowed_lists(election)
     .filter(list => keeping.all(it => list.has(it)) and not withdrawn.any(it => list.has(it)))
 }
@@ -283,6 +322,7 @@ pub fn model_count(election: Election, withdrawn: [Int] = [], keeping: [Int] = [
     rankings,
     standings: List.filled(election.proposals.size, Standing.continuing),
     kept: List.filled(election.proposals.size, ratio(0)),
+    allowed,
     lists: allowed.filter(list => (reserved_filled(election, list), list.size) == best),
     quota,
   }
@@ -319,6 +359,14 @@ pub fn model_count(election: Election, withdrawn: [Int] = [], keeping: [Int] = [
       :unopposed(proposal) => model.nominate(proposal, votes)
     }
   }
+}
+
+// The proposals that the count nominated, in order.
+pub fn Model.nominees(self) -> List<Int> {
+  @steps.filter_map(step => match step.action {
+    :won(proposal) | :unopposed(proposal) => proposal
+    :capped(_) | :hopeless(_) | :lost(_) => none
+  })
 }
 
 test "every stage of the count agrees with the model" {

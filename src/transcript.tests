@@ -4,8 +4,8 @@ import ./count
 import ./election { Conflict, Election }
 import ./ledger { Standing }
 import ./model {
-  Model, Ratio, Step, allowed_lists, full_size_election, group_sizes, model_count, random_election,
-  ratio, reserved_filled, short_ballot_election,
+  Model, Ratio, Step, crossed_election, full_size_election, group_sizes, is_allowed, model_count,
+  random_election, ratio, reserved_filled, short_ballot_election, usable_rankings, with_withdrawals,
 }
 import ./report
 
@@ -49,6 +49,42 @@ test "those reports give every kind of reason" {
   }
 }
 
+test "every figure and reason is the model's when proposals withdraw" {
+  seed = each(15_000..16_000)
+  expect_transcript(with_withdrawals(each(random_election(seed), crossed_election(seed)), seed))
+}
+
+test "every figure and reason is the model's when some of nineteen proposals withdraw" {
+  seed = each(3200..3250)
+  expect_transcript(
+    with_withdrawals(each(full_size_election(seed), short_ballot_election(seed)), seed)
+  )
+}
+
+test "those withdrawals have every kind of effect, and their recounts give every kind of reason" {
+  elections = List<Int>.filled_by(1000, at => 15_000 + at).flat_map(seed => {
+    [random_election(seed), crossed_election(seed)].map(it => with_withdrawals(it, seed))
+  })
+
+  reports = elections.map(election => report.text(election, count.run(election)))
+  lines = reports.flat_map(printed => printed.lines().map(line => "{line}"))
+  for ending in [
+    "before the count.", "not a nominee.", "not replaced.", "places: none", "exceed: 0",
+  ] {
+    expect lines.any(line => line.ends_with(ending))
+  }
+
+  expect lines.any(line => line.contains("replaced by") and line.count(",") > 1)
+  recounts = reports.filter_map(printed => printed.cut_text("Recount after").1).join("")
+  for action in ["nominating", "eliminating"] {
+    for harm in ["unseat a nominee", "leave a reserved place unfilled", "leave a place empty"] {
+      expect recounts.contains("{action} it would {harm}")
+    }
+  }
+
+  expect recounts.contains("is at its cap")
+}
+
 fn expect_transcript(election: Election) {
   printed = report.text(election, count.run(election)).lines().map(line => squeezed(line))
   expected = transcript(election).map(line => squeezed(line))
@@ -59,14 +95,52 @@ fn expect_transcript(election: Election) {
 fn squeezed(line: Str) -> Text { line.words().list().join(" ") }
 
 fn transcript(election: Election) -> List<Text> {
-  model = model_count(election)
-  allowed = allowed_lists(election)
-  var lines = result_lines(election, model) + [""] + basis_lines(election, model)
+  var withdrawn = election.withdrawn_before_count.map(id => position(id))
+  first = model_count(election, withdrawn)
+  var nominees = first.nominees()
+  var notices = withdrawn.map(it => "Withdrawn: P{it}, before the count.")
+  var counts = [""] + basis_lines(election, first) + stage_lines(election, first)
+  for id in election.withdrawn_after_count {
+    withdrawn.push(position(id))
+    if not nominees.has(position(id)) {
+      notices.push("Withdrawn: {id}, not a nominee.")
+      continue
+    }
+
+    nominees.retain(it => it != position(id))
+    if not remaining(election, withdrawn)
+        .any(it => not nominees.has(it) and is_allowed(election, nominees + [it])) {
+      notices.push("Withdrawn: {id}, not replaced.")
+      continue
+    }
+
+    recount = model_count(election, withdrawn, nominees)
+    counts += ["", "Recount after {id} withdrew"]
+    counts.push(
+      "Keeping their places: {if nominees.is_empty() { "none" } else { names(nominees) }}"
+    )
+    counts.push("Quota to exceed: {mixed(recount.quota)}")
+    counts += stage_lines(election, recount)
+
+    replacements = recount.nominees().filter(it => not nominees.has(it))
+    notices.push("Withdrawn: {id}, replaced by {names(replacements)}.")
+    nominees += replacements
+  }
+
+  result_lines(election, nominees, withdrawn) + notices + counts
+}
+
+fn remaining(election: Election, withdrawn: [Int]) -> List<Int> {
+  List<Int>.filled_by(election.proposals.size, at => at).filter(it => not withdrawn.has(it))
+}
+
+fn stage_lines(election: Election, model: Model) -> List<Text> {
+  var lines = List<Text>()
   for at in 0..model.sheet.size {
     story: List<Text> = if at == 0 {
       ["First preferences."]
     } else {
-      story_of(election, model, allowed, at - 1)
+      story_of(election, model, at - 1)
     }
 
     lines += ["", "Stage {at + 1}. {story[0]}"]
@@ -77,12 +151,7 @@ fn transcript(election: Election) -> List<Text> {
   lines
 }
 
-fn result_lines(election: Election, model: Model) -> List<Text> {
-  nominees = model.steps.filter_map(step => match step.action {
-    :won(proposal) | :unopposed(proposal) => proposal
-    :capped(_) | :hopeless(_) | :lost(_) => none
-  })
-
+fn result_lines(election: Election, nominees: [Int], withdrawn: [Int]) -> List<Text> {
   var lines: List<Text> = ["Nominees: {nominees.size} for {counted(election.places, "place")}"]
   for nominee in nominees {
     it = election.proposals[nominee]
@@ -94,7 +163,7 @@ fn result_lines(election: Election, model: Model) -> List<Text> {
     lines.push("Left empty: {empty}, for want of proposals within the caps.")
   }
 
-  applicants = group_sizes(election, List<Int>.filled_by(election.proposals.size, at => at))
+  applicants = group_sizes(election, remaining(election, withdrawn))
   for at, (group, won) in group_sizes(election, nominees) {
     if won >= group.reserved { continue }
     reason: Text = if group.cap == won {
@@ -112,7 +181,7 @@ fn result_lines(election: Election, model: Model) -> List<Text> {
   }
 
   for nominee in nominees {
-    if ranks_given(model, nominee).is_empty() {
+    if not usable_rankings(election).any(ranking => ranking.has(nominee)) {
       lines.push(
         "Unranked: P{nominee} is nominated, though no ballot has a usable preference for it."
       )
@@ -138,9 +207,9 @@ fn basis_lines(election: Election, model: Model) -> List<Text> {
 }
 
 // What happened after the stage at this position, and then the reasons for it.
-fn story_of(election: Election, model: Model, allowed: [List<Int>], at: Int) -> List<Text> {
+fn story_of(election: Election, model: Model, at: Int) -> List<Text> {
   step = model.steps[at]
-  possible = allowed.filter(list => fits(list, step.before))
+  possible = model.allowed.filter(list => fits(list, step.before))
   match step.action {
     :capped(proposals) => ["Excluded by a cap: {names(proposals)}."]
       + proposals.map(it => "P{it}: the {full_group(election, step, it)} is at its cap.")
@@ -176,8 +245,9 @@ fn fits(list: [Int], standings: [Standing]) -> Bool {
       == standings.count(standing => standing is :nominated)
 }
 
-// What's lost if only some of the possible lists are left.
+// What's lost if only some of the possible lists are left. Those are the ones that unseat nobody.
 fn harm_of(election: Election, possible: [List<Int>], left: [List<Int>]) -> Str {
+  if left.is_empty() { return "unseat a nominee" }
   if most_reserved(election, left) < most_reserved(election, possible) {
     return "leave a reserved place unfilled"
   }
@@ -277,6 +347,8 @@ fn rounded(votes: Ratio) -> Text {
 
 // The random elections call each proposal P and its position.
 fn names(proposals: [Int]) -> Text { proposals.map(proposal => "P{proposal}").join(", ") }
+
+fn position(id: Str) -> Int { id[1..].to_int() else panic("it's P and a number") }
 
 fn counted(number: Int, noun: Str) -> Text { "{number} {noun}{if number == 1 { "" } else { "s" }}" }
 
