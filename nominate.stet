@@ -12,10 +12,12 @@ import ./src/order
 import ./src/report
 import ./src/withdrawal
 
-// Returns the nominees, those of them that are unranked, the unfilled reserved places, every
-// stage of the count and what came of each withdrawal. `count.run` has the claims that are proved
-// of it.
-pub fn run(election: Election) -> Outcome fails Refusal { count.run(election) }
+// Returns the nominees, those of them that are unranked, the unfilled reserved places, every stage
+// of the count and what came of each withdrawal. With `with_alternates`, it also says who would
+// replace each nominee. `count.run` has the claims that are proved of it.
+pub fn run(election: Election, with_alternates: Bool = false) -> Outcome fails Refusal {
+  count.run(election, with_alternates)
+}
 
 // Writes the nominees and the full count. The outcome has to come from this election.
 pub fn report_text(election: Election, outcome: Outcome) -> Text { report.text(election, outcome) }
@@ -40,10 +42,11 @@ pub type Position = input.Position
 pub type Shortfall = limits.Shortfall
 pub type Grouping = input.Grouping
 
-// What came of each withdrawal.
+// What came of each withdrawal, and what would come of the next.
 pub type Withdrawal = withdrawal.Withdrawal
 pub type Effect = withdrawal.Effect
 pub type Recount = withdrawal.Recount
+pub type Alternate = withdrawal.Alternate
 
 // The votes at each stage.
 pub type Stage = count.Stage

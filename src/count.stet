@@ -12,7 +12,7 @@ import ./ledger { Ledger, Standing, Tally, go_to_best_choices, would_leave }
 import ./limits { FullGroup, Shortfall, lists_shortfalls, shuts_out, within_caps }
 import ./lookahead { Harm, Lookahead }
 import ./order { Choice, Order }
-import ./withdrawal { Withdrawal, withdraw }
+import ./withdrawal { Alternate, Withdrawal, alternates_for, withdraw }
 
 // The first three fields describe the list after every withdrawal. The quota and the stages are the
 // first count's.
@@ -24,6 +24,7 @@ pub data Outcome {
   removed_preferences: Int,  // for conflicts of interest, and not to be published
   stages: List<Stage>,
   withdrawals: List<Withdrawal> = [],  // in the order listed, with those before the count first
+  alternates: List<Alternate> = [],    // one for each nominee, if they were asked for
 }
 
 // What happened, and how things stood afterward.
@@ -57,8 +58,9 @@ pub spec fn blames_full_groups(election: Election, nominees: [Position], event: 
   }
 }
 
-// Fails with a Refusal if the election can't be counted.
-pub fn run(election: Election) -> Outcome {
+// Fails with a Refusal if the election can't be counted. Alternates take a recount for each
+// nominee.
+pub fn run(election: Election, with_alternates: Bool = false) -> Outcome {
   // An election is refused just when it's faulty, or has no usable preference.
   claim succeeds == (election.is_sound() and has_usable_preference(election))
 
@@ -120,6 +122,11 @@ pub fn run(election: Election) -> Outcome {
     removed_preferences,
     stages: first.stages,
     withdrawals,
+    alternates: if with_alternates {
+      alternates_for(election, rankings, withdrawn, nominees)
+    } else {
+      []
+    },
   }
 }
 

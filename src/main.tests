@@ -30,6 +30,16 @@ test "an election is counted from a file or from standard input" with scenarios 
   })
 }
 
+test "--alternates adds a line for each nominee, and nothing else" with scenarios {
+  with_tool(() => {
+    plain = run_command("election.json").stdout
+    expect run_command("--alternates election.json") == CommandResult {
+      exit_code: 0,
+      stdout: plain.replace("\n\nBallots", "\nIf A withdraws: not replaced.\n\nBallots"),
+    }
+  })
+}
+
 test "a faulty election ends with 1, and nothing is published" with scenarios {
   with_tool(() => {
     expect run_command("-", input: election_json.replace(`["A"]`, `["A", "A"]`))

@@ -45,6 +45,12 @@ fn nominees(election: Election, outcome: Outcome) -> Text {
     )
   }
 
+  for each in outcome.alternates {
+    section.add(
+      line("If {id(election, each.nominee)} withdraws: {replaced_by(election, each.replacements)}.")
+    )
+  }
+
   section
 }
 
@@ -52,9 +58,13 @@ fn describe_effect(election: Election, effect: Effect) -> Text {
   match effect {
     :before_count => "before the count"
     :not_a_nominee => "not a nominee"
-    :not_replaced => "not replaced"
-    :replaced(recount) => "replaced by {ids(election, recount.replacements)}"
+    :not_replaced => replaced_by(election, [])
+    :replaced(recount) => replaced_by(election, recount.replacements)
   }
+}
+
+fn replaced_by(election: Election, replacements: [Position]) -> Text {
+  if replacements.is_empty() { "not replaced" } else { "replaced by {ids(election, replacements)}" }
 }
 
 fn describe_shortfall(shortfall: Shortfall) -> Text {

@@ -21,6 +21,9 @@ pub data Recount {
   stages: List<Stage>,
 }
 
+// Who would come in if this nominee withdrew next. The list is empty if nobody would.
+pub data Alternate { nominee: Position, replacements: List<Position> }
+
 // The proposals that this withdrawal brings in, if any.
 pub fn Withdrawal.replacements(self) -> List<Position> {
   if @effect is :replaced(recount) { recount.replacements } else { [] }
@@ -53,6 +56,19 @@ pub fn withdraw(
       stages: recount.stages,
     }),
   }
+}
+
+// Tries each nominee's withdrawal on its own.
+pub fn alternates_for(
+  election: Election,
+  rankings: [Ranking],
+  withdrawn: [Position],
+  nominees: [Position],
+) -> List<Alternate> {
+  nominees.map(nominee => Alternate {
+    nominee,
+    replacements: withdraw(election, rankings, withdrawn, nominees, nominee).replacements(),
+  })
 }
 
 // A place has just come free, so only the caps can keep a remaining proposal out.

@@ -7,6 +7,10 @@ import ./samples { election_of }
 
 fn report_of(election: Election) -> Text { report.text(election, count.run(election)) }
 
+fn report_with_alternates(election: Election) -> Text {
+  report.text(election, count.run(election, with_alternates: true))
+}
+
 fn withdrawing(election: Election, before: [Name] = [], after: [Name] = []) -> Election {
   Election { ..election, withdrawn_before_count: copy before, withdrawn_after_count: copy after }
 }
@@ -206,6 +210,257 @@ test "a replacement can withdraw too, and a recount goes ahead with no preferenc
     Stage 3. C is nominated, as there's a place for every proposal that's left.
       No votes move.
       Active 0 + retained 0 + exhausted 3 = 3
+
+    `
+}
+
+test "each nominee's alternate keeps to the caps and the reserved places" {
+  proposals = ["A Law senior", "B Law senior", "C Art early", "D Art senior", "E Art early"]
+  ballots = ["1 A B C D", "1 A B D C", "1 B A C E", "1 C E A B", "1 D C A B"]
+  election = election_of(2, proposals, ballots, caps: [("Law", 1)], reserved: [("early", 1)])
+  expect report_with_alternates(election) == `
+    Nominees: 2 for 2 places
+      A    Law  senior
+      C    Art  early
+    If A withdraws: replaced by B.
+    If C withdraws: replaced by E.
+
+    Ballots cast: 5
+    Conflicts of interest declared: 0
+    Quota to exceed: 1 2/3
+
+    Stage 1. First preferences.
+      A  2.000
+      B  1.000
+      C  1.000
+      D  1.000
+      E  0.000
+      Active 5 + retained 0 + exhausted 0 = 5
+
+    Stage 2. A exceeds the quota and is nominated, passing on 1/6 of its votes.
+      A  1.667  was 2.000  nominated  exactly 1 2/3
+      B  1.333  was 1.000             exactly 1 1/3
+      C  1.000
+      D  1.000
+      E  0.000
+      Active 3 1/3 + retained 1 2/3 + exhausted 0 = 5
+
+    Stage 3. Excluded by a cap: B.
+      B: the department Law is at its cap.
+      A  1.667             nominated  exactly 1 2/3
+      B  0.000  was 1.333  out
+      C  2.167  was 1.000             exactly 2 1/6
+      D  1.167  was 1.000             exactly 1 1/6
+      E  0.000
+      Active 3 1/3 + retained 1 2/3 + exhausted 0 = 5
+
+    Stage 4. Excluded to make room: D.
+      D: nominating it would leave a reserved place unfilled.
+      A  1.667             nominated  exactly 1 2/3
+      C  3.333  was 2.167             exactly 3 1/3
+      D  0.000  was 1.167  out
+      E  0.000
+      Active 3 1/3 + retained 1 2/3 + exhausted 0 = 5
+
+    Stage 5. C exceeds the quota and is nominated, passing on 1/2 of its votes.
+      A  1.667             nominated  exactly 1 2/3
+      C  1.667  was 3.333  nominated  exactly 1 2/3
+      E  1.000  was 0.000
+      Active 1 + retained 3 1/3 + exhausted 2/3 = 5
+
+    `
+}
+
+test "a recount strikes out every proposal that has withdrawn so far" {
+  proposals = ["A Law", "B Art", "C Law", "D Art", "E Art", "F Art", "G Art"]
+  ballots = ["1 E A C", "1 A C", "1 A F D", "1 B G D", "1 B F D G", "1 E"]
+  election =
+    election_of(2, proposals, ballots, conflicts: [("r4", "G"), ("r1", "E")], caps: [("Law", 1)])
+  expect report_with_alternates(withdrawing(election, ["E"], ["F", "B"])) == `
+    Nominees: 2 for 2 places
+      A    Law
+      D    Art
+    Withdrawn: E, before the count.
+    Withdrawn: F, not a nominee.
+    Withdrawn: B, replaced by D.
+    If A withdraws: replaced by C.
+    If D withdraws: replaced by G.
+
+    Ballots cast: 6
+    Conflicts of interest declared: 2
+    Quota to exceed: 1 2/3
+
+    Stage 1. First preferences.
+      A  3.000
+      B  2.000
+      C  0.000
+      D  0.000
+      F  0.000
+      G  0.000
+      Active 5 + retained 0 + exhausted 1 = 6
+
+    Stage 2. A exceeds the quota and is nominated, passing on 4/9 of its votes.
+      A  1.667  was 3.000  nominated  exactly 1 2/3
+      B  2.000
+      C  0.889  was 0.000             exactly 8/9
+      D  0.000
+      F  0.444  was 0.000             exactly 4/9
+      G  0.000
+      Active 3 1/3 + retained 1 2/3 + exhausted 1 = 6
+
+    Stage 3. Excluded by a cap: C.
+      C: the department Law is at its cap.
+      A  1.667             nominated  exactly 1 2/3
+      B  2.000
+      C  0.000  was 0.889  out
+      D  0.000
+      F  0.444                        exactly 4/9
+      G  0.000
+      Active 2 4/9 + retained 1 2/3 + exhausted 1 8/9 = 6
+
+    Stage 4. B exceeds the quota and is nominated, passing on 1/6 of its votes.
+      A  1.667             nominated  exactly 1 2/3
+      B  1.667  was 2.000  nominated  exactly 1 2/3
+      D  0.167  was 0.000             exactly 1/6
+      F  0.611  was 0.444             exactly 11/18
+      G  0.000
+      Active 7/9 + retained 3 1/3 + exhausted 1 8/9 = 6
+
+    Recount after B withdrew
+    Keeping their places: A
+    Quota to exceed: 1 2/3
+
+    Stage 1. First preferences.
+      A  3.000
+      C  0.000
+      D  2.000
+      G  0.000
+      Active 5 + retained 0 + exhausted 1 = 6
+
+    Stage 2. Excluded to make room: C.
+      C: nominating it would unseat a nominee.
+      No votes move.
+      Active 5 + retained 0 + exhausted 1 = 6
+
+    Stage 3. A exceeds the quota and is nominated, passing on 4/9 of its votes.
+      A  1.667  was 3.000  nominated  exactly 1 2/3
+      D  2.444  was 2.000             exactly 2 4/9
+      G  0.000
+      Active 2 4/9 + retained 1 2/3 + exhausted 1 8/9 = 6
+
+    Stage 4. D exceeds the quota and is nominated, passing on 7/22 of its votes.
+      A  1.667             nominated  exactly 1 2/3
+      D  1.667  was 2.444  nominated  exactly 1 2/3
+      G  0.318  was 0.000             exactly 7/22
+      Active 7/22 + retained 3 1/3 + exhausted 2 23/66 = 6
+
+    `
+}
+
+test "there's no recount if nothing fits, and a later one can fill the place that was left empty" {
+  election = election_of(
+    2,
+    ["A Law early", "B Art senior", "C Law senior", "D Art early"],
+    ["2 A B D", "1 B A C"],
+    caps: [("Law", 1), ("Art", 1), ("early", 1), ("senior", 1)],
+    reserved: [("early", 1)],
+  )
+  expect report_with_alternates(withdrawing(election, after: ["A"])) == `
+    Nominees: 1 for 2 places
+      B    Art  senior
+    Left empty: 1 place, for want of proposals within the caps.
+    Unfilled: 1 of 1 place reserved for the career stage early. The other limits and the number of places leave no room for more.
+    Withdrawn: A, not replaced.
+    If B withdraws: replaced by D, C.
+
+    Ballots cast: 3
+    Conflicts of interest declared: 0
+    Quota to exceed: 1
+
+    Stage 1. First preferences.
+      A  2.000
+      B  1.000
+      C  0.000
+      D  0.000
+      Active 3 + retained 0 + exhausted 0 = 3
+
+    Stage 2. A exceeds the quota and is nominated, passing on 1/2 of its votes.
+      A  1.000  was 2.000  nominated
+      B  2.000  was 1.000
+      C  0.000
+      D  0.000
+      Active 2 + retained 1 + exhausted 0 = 3
+
+    Stage 3. Excluded by a cap: D, C.
+      D: the career stage early is at its cap.
+      C: the department Law is at its cap.
+      No votes move.
+      Active 2 + retained 1 + exhausted 0 = 3
+
+    Stage 4. B exceeds the quota and is nominated, passing on 1/2 of its votes.
+      A  1.000             nominated
+      B  1.000  was 2.000  nominated
+      Active 0 + retained 2 + exhausted 1 = 3
+
+    `
+}
+
+test "a reserved place goes to open competition once its only proposal withdraws" {
+  election = election_of(2, ["A Law", "B Law", "C Art"], ["2 A B", "1 C B"], reserved: [("Art", 1)])
+  expect report_with_alternates(withdrawing(election, after: ["C"])) == `
+    Nominees: 2 for 2 places
+      A    Law
+      B    Law
+    Unfilled: 1 of 1 place reserved for the department Art. It has 0 proposals.
+    Withdrawn: C, replaced by B.
+    If A withdraws: not replaced.
+    If B withdraws: not replaced.
+
+    Ballots cast: 3
+    Conflicts of interest declared: 0
+    Quota to exceed: 1
+
+    Stage 1. First preferences.
+      A  2.000
+      B  0.000
+      C  1.000
+      Active 3 + retained 0 + exhausted 0 = 3
+
+    Stage 2. A exceeds the quota and is nominated, passing on 1/2 of its votes.
+      A  1.000  was 2.000  nominated
+      B  1.000  was 0.000
+      C  1.000
+      Active 2 + retained 1 + exhausted 0 = 3
+
+    Stage 3. Excluded to make room: B.
+      B: nominating it would leave a reserved place unfilled.
+      A  1.000             nominated
+      B  0.000  was 1.000  out
+      C  1.000
+      Active 1 + retained 1 + exhausted 1 = 3
+
+    Stage 4. C is nominated, as there's a place for every proposal that's left.
+      No votes move.
+      Active 0 + retained 2 + exhausted 1 = 3
+
+    Recount after C withdrew
+    Keeping their places: A
+    Quota to exceed: 1
+
+    Stage 1. First preferences.
+      A  2.000
+      B  1.000
+      Active 3 + retained 0 + exhausted 0 = 3
+
+    Stage 2. A exceeds the quota and is nominated, passing on 1/2 of its votes.
+      A  1.000  was 2.000  nominated
+      B  2.000  was 1.000
+      Active 2 + retained 1 + exhausted 0 = 3
+
+    Stage 3. B exceeds the quota and is nominated, passing on 1/2 of its votes.
+      A  1.000             nominated
+      B  1.000  was 2.000  nominated
+      Active 0 + retained 2 + exhausted 1 = 3
 
     `
 }
