@@ -1,7 +1,7 @@
 import random
 import ./count
 import ./election { Group }
-import ./model { full_size_election, random_election, short_ballot_election }
+import ./model { full_size_election, random_election, short_ballot_election, with_withdrawals }
 import ./samples { election_of }
 
 fn report_of(election: Election) -> Text { text(election, count.run(election)) }
@@ -217,6 +217,14 @@ test "the report is the same if conflicted preferences are left out, or put anyw
     == report_of(election)
 }
 
+test "recounts and alternates are the same too, wherever conflicted preferences are" {
+  seed = each(3300..3400)
+  election = with_withdrawals(each(random_election(seed), short_ballot_election(seed)), seed)
+  changed = with_conflicts_ranked(election, each(0.0, 1.0), seed)
+  expect text(changed, count.run(changed, with_alternates: true))
+    == text(election, count.run(election, with_alternates: true))
+}
+
 // Strikes out each conflicted preference, and with this chance ranks the proposal at random.
 fn with_conflicts_ranked(election: Election, chance: F64, seed: Int) -> Election {
   var changed = copy election, rng = random.new(seed)
@@ -384,4 +392,12 @@ test "an unranked nominee's id can't forge a line" {
   election.proposals[1].id = "B\nForged"
   expect report_of(election).contains("\nUnranked: B")
   expect not report_of(election).contains("\nForged")
+}
+
+test "no id can put a control character in the lines about withdrawals" {
+  var election = election_of(2, ["A\u{1b}", "B\u{1b}", "C\u{1b}", "D\u{1b}"], ["1 A\u{1b} B\u{1b}"])
+  election.withdrawn_after_count = ["A\u{1b}"]
+  printed = text(election, count.run(election, with_alternates: true))
+  expect printed.contains("\nRecount after A") and printed.contains("\nIf B")
+  expect not printed.contains("\u{1b}")
 }

@@ -1,7 +1,10 @@
 import random
 import ./count
 import ./election { Name }
-import ./model { full_size_election, random_election, short_ballot_election }
+import ./model {
+  allowed_lists, crossed_election, full_size_election, is_allowed, random_election, reserved_filled,
+  short_ballot_election, with_withdrawals,
+}
 import ./report
 import ./samples { election_of }
 
@@ -463,4 +466,58 @@ test "a reserved place goes to open competition once its only proposal withdraws
       Active 0 + retained 2 + exhausted 1 = 3
 
     `
+}
+
+test "a kept place can cost a bloc the share that a fresh count would give it" {
+  election = election_of(2, ["A", "B", "C", "D"], ["4 A C", "4 A D", "3 B"])
+  expect count.run(withdrawing(election, before: ["A"])).nominees == [2, 3]
+  expect count.run(withdrawing(election, after: ["A"])).nominees == [1, 2]
+}
+
+// The tests below judge only the result, so they'd catch a rule that the model has wrong too.
+
+fn random_withdrawals(seed: Int) -> Election {
+  election = match seed % 10 {
+    0 => full_size_election(seed)
+    1..=4 => random_election(seed)
+    else => crossed_election(seed)
+  }
+
+  with_withdrawals(election, seed)
+}
+
+fn withdrawing_next(election: Election, proposal: Position) -> Election {
+  var changed = copy election
+  changed.withdrawn_after_count.push(election.proposals[proposal].id)
+  changed
+}
+
+test "an alternate is who gets the place if that nominee withdraws next, and nobody else moves" {
+  election = random_withdrawals(each(17_000..18_000))
+  outcome = count.run(election, with_alternates: true)
+  expect outcome.alternates.map(it => it.nominee) == outcome.nominees
+  for alternate in outcome.alternates {
+    expect count.run(withdrawing_next(election, alternate.nominee)).nominees
+      == outcome.nominees.filter(it => it != alternate.nominee) + alternate.replacements
+  }
+}
+
+test "no list that keeps the nominees who stayed fills more places, or more reserved places" {
+  election = random_withdrawals(each(18_000..19_000))
+  var earlier = copy election
+  if earlier.withdrawn_after_count.pop() is none { return }
+
+  staying = count.run(earlier).nominees.map(it => Int(it)).filter(it => not has_left(election, it))
+  nominees = count.run(election).nominees.map(it => Int(it))
+  expect nominees.first_items(staying.size) == staying
+  expect is_allowed(election, nominees) and not nominees.any(it => has_left(election, it))
+  for list in allowed_lists(election) {
+    if list.any(it => has_left(election, it)) or not staying.all(it => list.has(it)) { continue }
+    expect list.size <= nominees.size
+    expect reserved_filled(election, list) <= reserved_filled(election, nominees)
+  }
+}
+
+fn has_left(election: Election, proposal: Int) -> Bool {
+  (election.withdrawn_before_count + election.withdrawn_after_count).has("P{proposal}")
 }

@@ -57,3 +57,14 @@ grep -q '^Unfilled: 1 of 2 places reserved' report || fail "the unfillable place
 [ "$(awk '/^Unranked: / { print $2 }' report)" = P200 ] || fail "not just P200 was flagged"
 grep -q '^Conflicts of interest declared: 2000$' report || fail "conflicts were missed"
 [ "$(awk '$1 == "P1" && $2 ~ /^[0-9]/ { print $2 }' report | sort -u)" = 0.000 ] || fail "P1 got votes"
+
+# In the same election, P1 withdraws before the count, and P200 and another nominee after it.
+other=$(awk '$1 != "P200" { print $1; exit }' nominees)
+lists="\"withdrawn_before_count\": [\"P1\"], \"withdrawn_after_count\": [\"P200\", \"$other\"]"
+sed "s/^{/{$lists, /" large.json | "$PROGRAM" --alternates - > report
+staying=$(awk -v other="$other" '$1 != "P200" && $1 != other { print $1 }' nominees)
+[ "$(sed -n '2,3p' report | awk '{ print $1 }')" = "$staying" ] || fail "a nominee was unseated"
+[ "$(sed -n '2,5p' report | awk '{ print $2 }' | sort -u | wc -l)" -eq 4 ] || fail "a cap was broken"
+[ "$(grep -c '^Recount after ' report)" -eq 2 ] || fail "not two recounts"
+[ "$(grep -c '^If .* withdraws: replaced by ' report)" -eq 4 ] || fail "not four alternates"
+grep -q '^Unfilled: 2 of 2 .* It has 0 proposals.$' report || fail "P200 was still counted"

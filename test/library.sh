@@ -25,11 +25,19 @@ fn main() {
   outcome: Outcome = nominate.run(election)
   Console.print("{outcome.nominees} with {outcome.stages[0].tally.votes(1)}")
   Console.print("unranked: {outcome.unranked}")
+
+  withdrawn = Election { ..election, places: 1, withdrawn_after_count: ["B"] }
+  later = nominate.run(withdrawn, with_alternates: true)
+  if later.withdrawals[0].effect is :replaced(recount) {
+    Console.print("replaced by {recount.replacements}, then by {later.alternates[0].replacements}")
+  }
+
   Console.print(nominate.report_text(election, outcome))
 }
 END
 
 stet run src/main.stet > printed
-[ "$(head -n 3 printed)" = "[1, 0] with 1
+[ "$(head -n 4 printed)" = "[1, 0] with 1
 unranked: [0]
+replaced by [0], then by []
 Nominees: 2 for 2 places" ] || { cat printed; exit 1; }
