@@ -15,6 +15,7 @@ pub spec fn holds_up(
   quota: Fraction,
   stages: [Stage],
 ) -> Bool {
+  opaque
   nominees = nominated_in(stages)
 
   // The stages are the whole count, and the last one shows the nominees.
@@ -22,9 +23,6 @@ pub spec fn holds_up(
     and stages.size <= election.proposals.size + 1
     and stages.last() is some(last)
     and shows_nominees(last.standings, nominees)
-    and (every nominee in nominees {
-      nominee < election.proposals.size and not withdrawn.has(nominee)
-    })
     // No vote is lost, made up or misplaced.
     and (every stage in stages {
       stage.tally.accounts_for(election.ballots.size)
@@ -37,9 +35,38 @@ pub spec fn holds_up(
     and winners_keep_quota(stages, quota)
     and is_droop_quota(quota, rankings, withdrawn, nominees.size)
     // The limits are kept, and a cap is blamed only if it's full.
+    and can_stand(election, withdrawn, nominees)
+    and every stage in stages { blames_full_groups(election, nominees, stage.event) }
+}
+
+// These are different proposals, none has withdrawn, and they're within the caps and the places.
+pub spec fn can_stand(election: Election, withdrawn: [Position], nominees: [Position]) -> Bool {
+  nominees.all_distinct(nominee => nominee)
+    and (every nominee in nominees {
+      nominee < election.proposals.size and not withdrawn.has(nominee)
+    })
     and within_caps(election, nominees)
     and nominees.size <= election.places
-    and every stage in stages { blames_full_groups(election, nominees, stage.event) }
+}
+
+// The nominees that aren't among those who keep their places, in order.
+pub spec fn newcomers(nominees: [Position], keeping: [Position]) -> [Position] {
+  nominees.filter(nominee => not keeping.has(nominee))
+}
+
+// If the kept places and the newcomers are no more than the nominees, every kept one is among them.
+pub proof fn fills_kept_places(
+  election: Election,
+  withdrawn: [Position],
+  keeping: [Position],
+  nominees: [Position],
+) {
+  require can_stand(election, withdrawn, keeping), nominees.all_distinct(nominee => nominee)
+  require keeping.size + newcomers(nominees, keeping).size <= nominees.size
+  claim every kept in keeping { nominees.has(kept) }
+  claim (keeping + newcomers(nominees, keeping)).all_distinct(nominee => nominee)
+
+  pigeonhole(nominees, nominee => nominee, keeping + newcomers(nominees, keeping))
 }
 
 // The proposals that these stages nominate, in order.
@@ -125,7 +152,7 @@ spec fn verdict(event: Event, proposal: Int) -> Standing? {
 
 // The quota is the ballots that still have a preference, divided by one more than the places
 // filled.
-spec fn is_droop_quota(
+pub spec fn is_droop_quota(
   quota: Fraction,
   rankings: [Ranking],
   withdrawn: [Position],

@@ -100,6 +100,9 @@ pub fn without_conflicts(election: Election) -> List<Ranking> {
 
 // Strikes these proposals out of every ranking, so that later preferences move up.
 pub fn without_withdrawn(rankings: [Ranking], withdrawn: [Position]) -> List<Ranking> {
+  claim result.count(ranking => ranking.size > 0)
+    == rankings.count(ranking => ranking.any(proposal => not withdrawn.has(proposal)))
+
   struck = Set.of(withdrawn)
   rankings.map(ranking => ranking.filter(proposal => not struck.has(proposal)))
 }
@@ -124,6 +127,27 @@ pub proof fn keeps_ranked(election: Election, rankings: [Ranking]) {
         == (is_free_of_conflict(election, ballot, proposal)
           and ballot.ranking.has(election.proposals[proposal].id))
     }
+  }
+}
+
+// A usable preference is left just when some ranking has a proposal that hasn't withdrawn.
+pub proof fn keeps_usable(election: Election, rankings: [Ranking], withdrawn: [Position]) {
+  require election.is_sound(), rankings.size == election.ballots.size
+  require match_ballots(election, rankings)
+  require has_ids(election, withdrawn, election.withdrawn_before_count)
+  claim has_usable_preference(election)
+    == rankings.any(ranking => ranking.any(proposal => not withdrawn.has(proposal)))
+
+  prove election.proposals.all_distinct(proposal => proposal.id)
+  prove every proposal in 0..election.proposals.size {
+    withdrawn.has(proposal) == election.withdrawn_before_count.has(election.proposals[proposal].id)
+  }
+
+  prove every at, ballot in election.ballots {
+    rankings[at].any(proposal => not withdrawn.has(proposal))
+      == any id in usable(election, ballot.reviewer, ballot.ranking) {
+        not election.withdrawn_before_count.has(id)
+      }
   }
 }
 

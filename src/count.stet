@@ -1,18 +1,21 @@
 // The count itself: `run` takes an election, and returns the nominees with every stage.
 import ./audit {
-  holds_up, is_open, is_start, is_unbroken, makes_progress, nominated_in, shows_nominees,
-  takes_effect, undecided, winners_keep_quota,
+  can_stand, holds_up, newcomers, is_open, is_start, is_unbroken, makes_progress, nominated_in,
+  shows_nominees, takes_effect, undecided, winners_keep_quota,
 }
 import ./ballots {
   Ranking, are_free_of_conflict, has_usable_preference, is_free_of_conflict, is_ranked,
 }
 import ./election { Election, Position, Refusal }
 import ./fraction { Fraction }
-import ./ledger { Ledger, Standing, Tally, go_to_best_choices, would_leave }
+import ./ledger { Ledger, Standing, Tally, go_to_best_choices, one_vote_each, would_leave }
 import ./limits { FullGroup, Shortfall, lists_shortfalls, shuts_out, within_caps }
 import ./lookahead { Harm, Lookahead }
 import ./order { Choice, Order }
-import ./withdrawal { Alternate, Withdrawal, alternates_for, withdraw }
+import ./withdrawal {
+  Alternate, Withdrawal, alternates_for, are_as_listed, brought_in, has_withdrawn, nominees_after,
+  proposals_of, take_turns, withdraw,
+}
 
 // The first three fields describe the list after every withdrawal. The quota and the stages are the
 // first count's.
@@ -64,24 +67,57 @@ pub fn run(election: Election, with_alternates: Bool = false) -> Outcome {
   // An election is refused just when it's faulty, or has no usable preference.
   claim succeeds == (election.is_sound() and has_usable_preference(election))
 
-  // The stages are a whole and honest count, and the nominees are the ones that it ends with.
+  // Each withdrawal is given once, in the order listed.
+  claim if succeeds { are_as_listed(election, result.withdrawals) }
+
+  // The first count is whole and honest, and each later withdrawal has the effect that it should.
   claim if succeeds and ballots.without_conflicts(election) returns usable {
     holds_up(
       election,
       usable,
-      election.withdrawn_before_count.map(id => election.position_of(id)),
+      proposals_of(result.withdrawals[..election.withdrawn_before_count.size]),
       result.quota,
       result.stages,
-    )
+    ) and take_turns(election, usable, nominated_in(result.stages), result.withdrawals)
   }
 
-  claim if succeeds and election.withdrawn_after_count.is_empty() {
-    result.nominees == nominated_in(result.stages)
+  claim if succeeds {
+    result.nominees == nominees_after(nominated_in(result.stages), result.withdrawals)
+  }
+
+  // A nominee loses its place only by withdrawing, and then it does.
+  claim if succeeds {
+    every nominee in nominated_in(result.stages)
+        + result.withdrawals.flat_map(each => brought_in(each)) {
+      result.nominees.has(nominee) or has_withdrawn(election, nominee)
+    }
+  }
+
+  claim if succeeds {
+    every nominee in result.nominees { not has_withdrawn(election, nominee) }
+  }
+
+  // Each nominee has an alternate if they're asked for, and it could stand beside the others.
+  claim if succeeds {
+    result.alternates.map(each => each.nominee)
+      == if with_alternates { result.nominees } else { [] }
+  }
+
+  claim if succeeds {
+    every each in result.alternates {
+      can_stand(
+        election,
+        proposals_of(result.withdrawals) + [each.nominee],
+        result.nominees.filter(nominee => nominee != each.nominee) + each.replacements,
+      )
+    }
   }
 
   // The limits are kept, or reported.
-  claim if succeeds { within_caps(election, result.nominees) }
-  claim if succeeds { result.nominees.size <= election.places }
+  claim if succeeds {
+    can_stand(election, proposals_of(result.withdrawals), result.nominees)
+  }
+
   claim if succeeds {
     lists_shortfalls(election, result.nominees, result.shortfalls)
   }
@@ -94,14 +130,31 @@ pub fn run(election: Election, with_alternates: Bool = false) -> Outcome {
   election.validate()
   rankings = ballots.without_conflicts(election)
   var withdrawn = election.withdrawn_before_count.map(id => election.position_of(id))
+  proof ballots.keeps_usable(election, rankings, withdrawn)
   if rankings.all(ranking => ranking.all(proposal => withdrawn.has(proposal))) {
     fail Refusal.no_preferences
   }
 
   first = count_votes(election, rankings, withdrawn, [])
+  spec first_nominees = first.nominees
   var nominees = first.nominees
   var withdrawals = withdrawn.map(proposal => Withdrawal { proposal, effect: :before_count })
-  for id in election.withdrawn_after_count {
+  spec before = withdrawn
+  for at, id in election.withdrawn_after_count {
+    invariant withdrawn == proposals_of(withdrawals)
+    invariant withdrawals.size == before.size + at and withdrawn[..before.size] == before
+    invariant every turn, each in withdrawals {
+      election.proposals.get(each.proposal) is some(proposal)
+        and proposal.id == (election.withdrawn_before_count + election.withdrawn_after_count)[turn]
+    }
+
+    invariant can_stand(election, withdrawn, nominees)
+    invariant nominees == nominees_after(first_nominees, withdrawals)
+    invariant take_turns(election, rankings, first_nominees, withdrawals)
+    invariant every nominee in first_nominees + withdrawals.flat_map(each => brought_in(each)) {
+      nominees.has(nominee) or withdrawn.has(nominee)
+    }
+
     proposal = election.position_of(id)
     next = withdraw(election, rankings, withdrawn, nominees, proposal)
     nominees = nominees.filter(nominee => nominee != proposal) + next.replacements()
@@ -109,6 +162,8 @@ pub fn run(election: Election, with_alternates: Bool = false) -> Outcome {
     withdrawals.push(next)
   }
 
+  prove identical(proposals_of(withdrawals[..election.withdrawn_before_count.size]), before)
+  proof withdrawal.names_the_withdrawn(election, withdrawals)
   removed_preferences =
     election.ballots.sum(ballot => ballot.ranking.size) - rankings.sum(ranking => ranking.size)
   shortfalls = limits.shortfalls(election, nominees)
@@ -142,8 +197,13 @@ pub fn count_votes(
   keeping: [Position],
 ) -> Count {
   proved require are_free_of_conflict(election, rankings)
+  proved require can_stand(election, withdrawn, keeping)
   claim holds_up(election, rankings, withdrawn, result.quota, result.stages)
   claim result.nominees == nominated_in(result.stages)
+
+  // All of those that keep their places are nominated, and the others fit beside them.
+  claim every kept in keeping { result.nominees.has(kept) }
+  claim can_stand(election, withdrawn, keeping + newcomers(result.nominees, keeping))
 
   var ledger = Ledger(rankings, election.proposals.size)
   ledger.exclude(withdrawn)
@@ -154,6 +214,7 @@ pub fn count_votes(
   var order = Order(remaining, election.proposals.size)
   lookahead = Lookahead(election, with_standing(ledger.standings, keeping, :nominated))
   places = lookahead.places
+  prove keeping.size <= places <= election.places
   rules = Rules { election, keeping, lookahead, quota: Fraction.of(usable_ballots, places + 1) }
 
   var nominees = List<Position>(), stages = List<Stage>()
@@ -163,6 +224,19 @@ pub fn count_votes(
     invariant stages.size + undecided(ledger.standings) <= election.proposals.size
     invariant ledger.standings.size == election.proposals.size
     invariant ledger.rankings == rankings
+    invariant every proposal, standing in ledger.standings {
+      if withdrawn.has(proposal) { standing is :out }
+    }
+
+    invariant within_caps(election, nominees)
+    invariant within_caps(election, keeping + newcomers(nominees, keeping))
+    invariant keeping.size + newcomers(nominees, keeping).size <= places
+    invariant every stage in stages { stage.tally.accounts_for(election.ballots.size) }
+    invariant every stage in stages { stage.tally.is_split_by(stage.standings) }
+    invariant every stage in stages {
+      one_vote_each(stage.tally.parcels, election.ballots.size, stage.tally.per_vote.value())
+    }
+
     invariant every stage in stages { respects_conflicts(election, stage.tally) }
     invariant every stage in stages {
       go_to_best_choices(stage.tally.parcels, rankings, stage.standings)
@@ -205,6 +279,10 @@ pub fn count_votes(
     if event.nominee() is some(nominee) { nominees.push(nominee) }
   }
 
+  proof audit.fills_kept_places(election, withdrawn, keeping, nominees)
+  prove nominees == nominated_in(stages)
+  prove can_stand(election, withdrawn, nominees)
+  prove audit.is_droop_quota(rules.quota, rankings, withdrawn, nominees.size)
   Count { nominees, quota: rules.quota, stages }
 }
 
@@ -222,6 +300,10 @@ fn Rules.next_event(self, stage: Stage, order: Order, nominees: [Position]) -> E
 
   claim if result.nominee() is some(nominee) and within_caps(@election, nominees) {
     within_caps(@election, nominees + [nominee])
+  }
+
+  claim if result.nominee() is some(nominee) and not @keeping.has(nominee) {
+    @has_room(nominees, nominee)
   }
 
   continuing = order.strongest_first.filter(proposal => stage.standings[proposal] is :continuing)
@@ -247,8 +329,19 @@ fn Rules.next_event(self, stage: Stage, order: Order, nominees: [Position]) -> E
   elimination(continuing.reversed(), order, @harms(stage.standings, :out, @keeping))
 }
 
+// The proposal fits beside the nominees and those that keep their places.
+spec fn Rules.has_room(self, nominees: [Position], proposal: Position) -> Bool {
+  seated = @keeping + newcomers(nominees, @keeping)
+  seated.size < @lookahead.places
+    and if within_caps(@election, seated) { within_caps(@election, seated + [proposal]) }
+}
+
 // Returns the candidates that don't fit beside the nominees and those that keep their places.
 fn Rules.crowded_out(self, nominees: [Position], candidates: [Position]) -> List<Position> {
+  claim every proposal in candidates {
+    result.has(proposal) or @keeping.has(proposal) or @has_room(nominees, proposal)
+  }
+
   seated = @keeping + nominees.filter(nominee => not @keeping.has(nominee))
   candidates.filter(
     proposal => not @keeping.has(proposal)
@@ -265,6 +358,8 @@ fn Rules.harms(
   new_standing: Standing,
   unseating: [Position],
 ) -> List<Harm?> {
+  claim every proposal in unseating { result.get(proposal) is some(some(_)) }
+
   var harms = @lookahead.harms(with_standing(standings, @keeping, :nominated), new_standing)
   for proposal in unseating { harms[proposal] = :unseats_nominee }
   harms
@@ -275,8 +370,28 @@ fn with_standing(
   proposals: [Position],
   standing: Standing,
 ) -> List<Standing> {
+  claim if proposals.all_distinct(proposal => proposal)
+      and standing is :nominated
+      and every proposal in proposals { standings.get(proposal) == :continuing } {
+    result.count(each => each is :nominated) >= proposals.size
+  }
+
   var changed = copy standings
-  for proposal in proposals { changed[proposal] = standing }
+  for at, proposal in proposals {
+    invariant changed.size == standings.size
+    invariant every other in 0..changed.size {
+      changed[other] == if proposals[..at].has(other) { standing } else { standings[other] }
+    }
+
+    invariant if proposals.all_distinct(each => each)
+        and standing is :nominated
+        and every each in proposals { standings.get(each) == :continuing } {
+      changed.count(each => each is :nominated) >= at
+    }
+
+    changed[proposal] = standing
+  }
+
   changed
 }
 

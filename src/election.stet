@@ -37,6 +37,8 @@ pub type Position = Size
 
 // The election has to declare a proposal with this id.
 pub fn Election.position_of(self, id: Str) -> Position {
+  claim result < @proposals.size and @proposals[result].id == id
+
   @proposals.find_where(proposal => proposal.id == id) else panic("a validated id is declared")
 }
 

@@ -37,6 +37,7 @@ fn sink(groups: [Group]) -> Size { groups.size + 1 }
 // any proposals that keep their places as nominated.
 pub fn Lookahead.new(election: Election, start: [Standing]) -> Lookahead {
   claim result.places <= election.places
+  claim result.places >= min(election.places, start.count(standing => standing is :nominated))
 
   // An election without career stages has its proposals flow through one that has no limits.
   groups = election.departments + election.career_stages + [Group { name: "any career stage" }]
@@ -108,6 +109,8 @@ fn harm_between(before: Filled, after: Filled) -> Harm? {
 }
 
 fn Lookahead.occupancy(self, standings: [Standing]) -> List<Occupancy> {
+  claim result.sum(cell => cell.nominated) == standings.count(standing => standing is :nominated)
+
   var cells = List.filled(@cells.size, Occupancy {})
   for proposal, standing in standings {
     edit cell = cells[@cell_of[proposal]]
@@ -123,6 +126,8 @@ fn Lookahead.occupancy(self, standings: [Standing]) -> List<Occupancy> {
 
 // Only the places that the nominees haven't taken flow through the network.
 fn Lookahead.best_from(self, occupancy: [Occupancy]) -> Filled {
+  claim result.places >= occupancy.sum(cell => cell.nominated)
+
   var taken = List.filled(@groups.size, 0)
   for at, cell in @cells {
     taken[cell.department] += occupancy[at].nominated
@@ -151,5 +156,5 @@ fn Lookahead.best_from(self, occupancy: [Occupancy]) -> Filled {
     reserved += min(group.reserved, taken[at]) + flow.edge_flows[2 * at]
   }
 
-  Filled { places: nominated + flow.total, reserved }
+  Filled { places: nominated + Size(flow.total), reserved }
 }

@@ -1,10 +1,11 @@
 // What happens when a proposal pulls out. A nominee is replaced by a recount, in which the other
 // nominees keep their places.
-import ./ballots { Ranking }
+import ./audit { can_stand, holds_up, newcomers, nominated_in }
+import ./ballots { Ranking, are_free_of_conflict }
 import ./count { Stage, count_votes }
 import ./election { Election, Position }
 import ./fraction { Fraction }
-import ./limits
+import ./limits { within_caps }
 
 pub data Withdrawal { proposal: Position, effect: Effect }
 
@@ -24,8 +25,110 @@ pub data Recount {
 // Who would come in if this nominee withdrew next. The list is empty if nobody would.
 pub data Alternate { nominee: Position, replacements: List<Position> }
 
+pub spec fn proposals_of(withdrawals: [Withdrawal]) -> [Position] {
+  withdrawals.map(each => each.proposal)
+}
+
+pub spec fn brought_in(withdrawal: Withdrawal) -> [Position] {
+  if withdrawal.effect is :replaced(recount) { recount.replacements } else { [] }
+}
+
+pub spec fn has_withdrawn(election: Election, at: Int) -> Bool {
+  election.proposals.get(at) is some(proposal)
+    and (election.withdrawn_before_count + election.withdrawn_after_count).has(proposal.id)
+}
+
+// The withdrawals are the election's, with those before the count first.
+pub spec fn are_as_listed(election: Election, withdrawals: [Withdrawal]) -> Bool {
+  ids = election.withdrawn_before_count + election.withdrawn_after_count
+  withdrawals.size == ids.size and every turn, each in withdrawals {
+    election.proposals.get(each.proposal) is some(proposal) and proposal.id == ids[turn]
+  }
+}
+
+// No two proposals share an id, so the withdrawals' positions name just those that withdrew.
+pub proof fn names_the_withdrawn(election: Election, withdrawals: [Withdrawal]) {
+  require election.is_sound(), are_as_listed(election, withdrawals)
+  claim every at in 0..election.proposals.size {
+    has_withdrawn(election, at) == withdrawals.any(each => each.proposal == at)
+  }
+
+  prove election.proposals.all_distinct(proposal => proposal.id)
+}
+
+// Each withdrawal takes its proposal off the list, and adds any replacements at the end.
+pub spec fn nominees_after(first: [Position], withdrawals: [Withdrawal]) -> [Position] {
+  claim if withdrawals.all(each => each.effect is :before_count and not first.has(each.proposal)) {
+    result == first
+  }
+
+  last = withdrawals.last() else return first
+  nominees_after(first, withdrawals[..withdrawals.size - 1])
+      .filter(nominee => nominee != last.proposal)
+    + brought_in(last)
+}
+
+// Each withdrawal after the count acts on the list that the earlier ones left.
+pub spec fn take_turns(
+  election: Election,
+  rankings: [Ranking],
+  first: [Position],
+  withdrawals: [Withdrawal],
+) -> Bool {
+  every turn, each in withdrawals {
+    earlier = withdrawals[..turn]
+    if turn < election.withdrawn_before_count.size {
+      each.effect is :before_count
+    } else {
+      has_due_effect(
+        election,
+        rankings,
+        proposals_of(earlier),
+        nominees_after(first, earlier),
+        each,
+      )
+    }
+  }
+}
+
+// There's a recount just when a nominee withdraws and a remaining proposal fits beside the others.
+// It holds up as any count does, and nominates all of those others.
+spec fn has_due_effect(
+  election: Election,
+  rankings: [Ranking],
+  earlier: [Position],
+  nominees: [Position],
+  withdrawal: Withdrawal,
+) -> Bool {
+  opaque
+  was_nominee = nominees.has(withdrawal.proposal)
+  withdrawn = earlier + [withdrawal.proposal]
+  others = nominees.filter(nominee => nominee != withdrawal.proposal)
+  match withdrawal.effect {
+    :before_count => false
+    :not_a_nominee => not was_nominee
+    :not_replaced => was_nominee and not any_fits(election, withdrawn, others)
+    :replaced(recount) => was_nominee
+      and any_fits(election, withdrawn, others)
+      and holds_up(election, rankings, withdrawn, recount.quota, recount.stages)
+      and recount.keeping == others
+      and (every other in others { nominated_in(recount.stages).has(other) })
+      and recount.replacements == newcomers(nominated_in(recount.stages), others)
+  }
+}
+
+spec fn any_fits(election: Election, withdrawn: [Position], others: [Position]) -> Bool {
+  any proposal in 0..election.proposals.size {
+    not withdrawn.has(proposal)
+      and not others.has(proposal)
+      and within_caps(election, others + [proposal])
+  }
+}
+
 // The proposals that this withdrawal brings in, if any.
 pub fn Withdrawal.replacements(self) -> List<Position> {
+  claim result == brought_in(self)
+
   if @effect is :replaced(recount) { recount.replacements } else { [] }
 }
 
@@ -37,6 +140,15 @@ pub fn withdraw(
   nominees: [Position],
   proposal: Position,
 ) -> Withdrawal {
+  proved require are_free_of_conflict(election, rankings), can_stand(election, earlier, nominees)
+  claim result.proposal == proposal
+    and has_due_effect(election, rankings, earlier, nominees, result)
+  claim can_stand(
+    election,
+    earlier + [proposal],
+    nominees.filter(nominee => nominee != proposal) + brought_in(result),
+  )
+
   if not nominees.has(proposal) { return Withdrawal { proposal, effect: :not_a_nominee } }
 
   withdrawn = earlier + [proposal]
@@ -65,6 +177,16 @@ pub fn alternates_for(
   withdrawn: [Position],
   nominees: [Position],
 ) -> List<Alternate> {
+  proved require are_free_of_conflict(election, rankings), can_stand(election, withdrawn, nominees)
+  claim result.map(each => each.nominee) == nominees
+  claim every each in result {
+    can_stand(
+      election,
+      withdrawn + [each.nominee],
+      nominees.filter(nominee => nominee != each.nominee) + each.replacements,
+    )
+  }
+
   nominees.map(nominee => Alternate {
     nominee,
     replacements: withdraw(election, rankings, withdrawn, nominees, nominee).replacements(),
@@ -73,6 +195,8 @@ pub fn alternates_for(
 
 // A place has just come free, so only the caps can keep a remaining proposal out.
 fn can_replace(election: Election, withdrawn: [Position], keeping: [Position]) -> Bool {
+  claim if within_caps(election, keeping) { result == any_fits(election, withdrawn, keeping) }
+
   for proposal in 0..election.proposals.size {
     if withdrawn.has(proposal) or keeping.has(proposal) { continue }
     if limits.full_group(election, keeping, proposal) is none { return true }
