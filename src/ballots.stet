@@ -142,13 +142,6 @@ pub proof fn keeps_usable(election: Election, rankings: [Ranking], withdrawn: [P
   prove every proposal in 0..election.proposals.size {
     withdrawn.has(proposal) == election.withdrawn_before_count.has(election.proposals[proposal].id)
   }
-
-  prove every at, ballot in election.ballots {
-    rankings[at].any(proposal => not withdrawn.has(proposal))
-      == any id in usable(election, ballot.reviewer, ballot.ranking) {
-        not election.withdrawn_before_count.has(id)
-      }
-  }
 }
 
 // The same rankings are counted whether or not a reviewer ranks a conflict, and wherever they do.

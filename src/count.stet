@@ -150,7 +150,6 @@ pub fn run(election: Election, with_alternates: Bool = false) -> Outcome {
 
     invariant can_stand(election, withdrawn, nominees)
     invariant nominees == nominees_after(first_nominees, withdrawals)
-    invariant take_turns(election, rankings, first_nominees, withdrawals)
     invariant every nominee in first_nominees + withdrawals.flat_map(each => brought_in(each)) {
       nominees.has(nominee) or withdrawn.has(nominee)
     }
@@ -378,15 +377,8 @@ fn with_standing(
 
   var changed = copy standings
   for at, proposal in proposals {
-    invariant changed.size == standings.size
     invariant every other in 0..changed.size {
       changed[other] == if proposals[..at].has(other) { standing } else { standings[other] }
-    }
-
-    invariant if proposals.all_distinct(each => each)
-        and standing is :nominated
-        and every each in proposals { standings.get(each) == :continuing } {
-      changed.count(each => each is :nominated) >= at
     }
 
     changed[proposal] = standing

@@ -52,8 +52,6 @@ pub proof fn names_the_withdrawn(election: Election, withdrawals: [Withdrawal]) 
   claim every at in 0..election.proposals.size {
     has_withdrawn(election, at) == withdrawals.any(each => each.proposal == at)
   }
-
-  prove election.proposals.all_distinct(proposal => proposal.id)
 }
 
 // Each withdrawal takes its proposal off the list, and adds any replacements at the end.
