@@ -73,14 +73,48 @@ reviewers, five rank only A, four rank B then C, and four rank C then B. A excee
 4 1/3 and takes the only open place, though eight of the thirteen prefer both B and C. The same
 happens with no reserved place, if A, B and C share a department that's capped at one.
 
-Nineteen proposals for four places take a few milliseconds, even with 1,000 ballots. Two things make
-a far larger count slow:
+Nineteen proposals for four places take a few milliseconds, even with 1,000 ballots. Each recount or
+alternate takes up to as long again. Two things make a far larger count slow:
 
 - Nothing is rounded, so each surplus can double the length of the fractions. With nineteen
   proposals and 200 ballots, 12 places took 0.03 seconds, but 18 took 10 seconds and gave a report
   of 5 MB. Twenty places from forty proposals didn't finish in 40 seconds.
 - Looking ahead grows with the number of groups. A thousand proposals and ballots took 1 second with
   20 departments, and 40 seconds with 200.
+
+## Withdrawals and alternates
+
+An election may list proposals that have pulled out. Ballots and conflicts may still name them. An
+unknown id is refused, and so is one that's listed twice, in one list or across both.
+
+```json
+"withdrawn_before_count": ["E"],
+"withdrawn_after_count": ["A", "F"]
+```
+
+Those withdrawn before the count are struck from the list and from every ballot, and later
+preferences move up. The others leave the first count as it is, and then take effect one at a time.
+If a nominee withdraws and any remaining proposal fits beside the others, there's a recount. It
+starts afresh, with every proposal that has withdrawn so far struck out and the quota worked out
+anew. **The other nominees keep their places:** they gather votes and are nominated like any
+proposal, but step 2 excludes whatever wouldn't fit beside them, and step 5 passes over them.
+
+Keeping them outranks filling a place, even a reserved one. It also outranks the votes, so **the
+final list can differ from a fresh count's,** and a proposal that exceeds a recount's quota can lose
+to a kept nominee that doesn't.
+
+The report begins with the nominees as they now stand, with replacements at the end, and a line for
+each withdrawal. The recounts follow the first count. With `--alternates`, it also says who would
+come in if each nominee withdrew next, without printing those recounts:
+
+    Withdrawn: E, before the count.
+    Withdrawn: A, replaced by C.
+    Withdrawn: F, not a nominee.
+    If B withdraws: replaced by D.
+    If C withdraws: not replaced.
+
+Each recount publishes more totals from the same ballots, so a small committee's votes are easier to
+work out.
 
 ## The library
 
@@ -95,16 +129,21 @@ The outcome's `unranked` lists the nominees that the report flags, by their posi
 proposals. Its `removed_preferences` is the number of preferences removed for conflicts. That's for
 the office's own records, since it could show that a conflicted reviewer ranked the proposal.
 
+Its `nominees`, `shortfalls` and `unranked` describe the final list, while its `quota` and `stages`
+are the first count's. `withdrawals` gives each one's effect, with any recount in full. Positions
+never shift, and a count shows a proposal that has withdrawn as `out` from its first stage.
+`nominate.run(election, with_alternates: true)` also fills in `alternates`, which the report then
+prints.
+
 ## What's proved, and what isn't
 
-`nominate.run` just calls `count.run`, in [src/count.stet](src/count.stet). Proved of every outcome
-that it returns:
+`nominate.run` just calls `count.run`, in [src/count.stet](src/count.stet). Proved of the first
+count and of every recount that it returns:
 
-- The count starts with every proposal continuing. Each later stage nominates or excludes just the
-  proposals that it says it does, and no decision is undone. So there's at most one later stage
-  for each proposal, and the stages can't go on forever.
-- The nominees are different proposals. They're the ones that the last stage shows as nominated, in
-  the order of the stages that nominated them.
+- The count starts with the proposals that have withdrawn so far out, and all the others continuing.
+  Each later stage nominates or excludes just the proposals that it says it does, and no decision is
+  undone. So there's at most one later stage for each proposal, and the stages can't go on forever.
+- It nominates different proposals, and they're the ones that its last stage shows as nominated.
 - At every stage, the active, retained and exhausted votes add up exactly to the ballots cast. The
   active ones are the continuing proposals', the retained ones are the nominees', and a proposal
   that's out has none.
@@ -112,13 +151,24 @@ that it returns:
   from ballots whose reviewers declared no conflict with it.
 - At every stage, each part of a ballot that no nominee retains is with the best choice on it that's
   still continuing and has no conflict. It's exhausted only if there's none.
-- The quota is the ballots that have a usable preference, divided by one more than the nominees. A
-  proposal that's said to exceed it did so, and retains exactly the quota from then on.
+- The quota is the ballots that still have a usable preference, divided by one more than the
+  nominees. A proposal that's said to exceed it did so, and retains exactly the quota from then on.
 - There are no more nominees than places, and no department or career stage has more than its cap.
 - A proposal that's said to be excluded by a cap is in the group that's named, and the nominees do
   fill that group's cap.
+
+Proved of the withdrawals and the final list:
+
+- A nominee loses its place only by withdrawing, and no withdrawn proposal is on the final list.
+- Each withdrawal is listed once, in order. There's a recount just when a nominee withdraws after
+  the count and a remaining proposal fits beside the others. It nominates all of those others, and
+  the rest that it nominates are the replacements.
+- The final list is the first count's nominees and then the replacements, in the order nominated,
+  less those that withdrew. They're different proposals, within the places and the caps.
+- If alternates are asked for, each nominee has an entry. Any replacements in it haven't withdrawn,
+  aren't nominees already, and fit beside the other nominees. Who they are is only tested.
 - Every department or career stage that's short of its reserved places is listed, with the numbers
-  of nominees and proposals that it has, and no other group is listed.
+  of nominees and remaining proposals that it has, and no other group is listed.
 - A nominee is listed as unranked exactly when no reviewer who's free to vote for it ranked it. That
   list is in the order of the nominees, and has no other proposal.
 
@@ -128,8 +178,9 @@ Also proved:
   rankings that it leaves are the same whether or not a conflict was ranked, and wherever it was.
   That the whole report is then the same is only tested.
 - An election is refused if a name is undeclared or declared twice, a proposal lacks the career
-  stage that it needs, a reviewer votes twice or ranks a proposal twice, or no ballot has a usable
-  preference. No other `Election` is refused.
+  stage that it needs, a reviewer votes twice or ranks a proposal twice, a proposal withdraws twice,
+  or no ballot has a usable preference for a proposal that's in the first count. No other `Election`
+  is refused.
 
 The proofs begin at the `Election` and stop at the `Outcome`, so they cover neither the JSON nor the
 printed report. They're about counts that end, and rely on the claims of Stet's own packages, such
@@ -148,13 +199,18 @@ Only tested:
 - That reserved places are filled where they can be, and that no place is wasted. The nominees are
   compared with every list that the caps allow, in 3,000 small elections, and in 1,000 of nineteen
   proposals for three to five places.
-- That without limits each bloc of reviewers gets its share, at both sizes.
+- That without limits each bloc of reviewers gets its share of the first count, at both sizes.
+- Who wins a recount, and the reasons that it gives. The whole report is compared with the model's,
+  for 2,000 small elections with withdrawals and 100 of nineteen proposals.
+- That a recount fills all the places and reserved places that it can, and that an alternate is
+  exactly who comes in if that nominee withdraws next, each in about 1,000 elections.
+- That withdrawing before the count is the same as being edited out, in 600 elections.
 - That the search for the best list ends, and that the count of a sound election doesn't panic.
 - The printed report. Every line of it, with each figure and reason, is compared with the model's,
   for 3,000 small elections and 500 of nineteen proposals.
 - That a choice which the votes alone don't explain is given a reason.
 - That the report is the same with conflicted preferences left out, added or moved, in 300 small
-  elections and 600 of nineteen proposals.
+  elections and 600 of nineteen proposals, and in 200 more with withdrawals and alternates.
 - The numbers of conflicts declared and of preferences removed.
 - That the report doesn't depend on who cast which ballot, and that no name can add a line to it.
 - Which names look so alike that they count as one name declared twice.

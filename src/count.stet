@@ -1,6 +1,6 @@
 // The count itself: `run` takes an election, and returns the nominees with every stage.
 import ./audit {
-  can_stand, holds_up, newcomers, is_open, is_start, is_unbroken, makes_progress, nominated_in,
+  can_stand, holds_up, is_open, is_start, is_unbroken, makes_progress, newcomers, nominated_in,
   shows_nominees, takes_effect, undecided, winners_keep_quota,
 }
 import ./ballots {
@@ -85,7 +85,7 @@ pub fn run(election: Election, with_alternates: Bool = false) -> Outcome {
     result.nominees == nominees_after(nominated_in(result.stages), result.withdrawals)
   }
 
-  // A nominee loses its place only by withdrawing, and then it does.
+  // A nominee loses its place only by withdrawing, and no withdrawn proposal has one.
   claim if succeeds {
     every nominee in nominated_in(result.stages)
         + result.withdrawals.flat_map(each => brought_in(each)) {
