@@ -1,29 +1,32 @@
 # Notes
 
 ## Open questions about the spec
-- Is a kept place one of the limits that rule 6 gives way to? It's taken to be, since rule 9 allows
-  nothing else. Say that for two places, four reviewers rank A then C, four rank A then D, and three
-  rank B. A and B are nominated. If A then withdraws, C and D both exceed the quota in the recount,
-  but B keeps its place, so only one of them gets in.
+- What if the casting vote ranks a proposal that the chair has a conflict with? The ticket makes any
+  proposal that it ranks the stronger, but that would break rules 2 and 7. So the preference is
+  removed, as on a ballot, and the proposal counts as left out. It then loses a tie to any that the
+  chair does rank, even one that's listed after it. Should the chair stand aside from such a tie?
 
 ## Rules that must always hold
 1. No vote is lost or made up. At every stage of every count, the active, retained and exhausted
    votes equal the ballots cast, in exact fractions.
 2. No reviewer's vote, nor any part of it, ever reaches a proposal that they have a conflict with.
+   Nor does the casting vote ever settle a tie in favor of one that the chair has a conflict with.
 3. No department or career stage gets more nominees than its cap, and the funder never gets more
    nominees than it has places. That holds in every recount, and for the final list.
 4. A reserved place is filled whenever the proposals and the limits allow it without unseating a
    nominee, and one that isn't filled is reported.
 5. No place is left empty that the caps would let a remaining proposal take beside the nominees.
 6. Where no limit is in the way, reviewers who together hold more than so many quotas, and who put
-   the same proposals first, get that many of them nominated. In a recount, the places that the
-   other nominees keep are such a limit.
+   the same proposals first, get that many of them nominated. In a recount, a kept place outranks a
+   bloc's share.
 7. The report is the same, byte for byte, whether or not a reviewer ranked a proposal that they have
-   a conflict with, and wherever they ranked it.
+   a conflict with, and wherever they ranked it, on a ballot or in the casting vote.
 8. A nominee is flagged as unranked exactly when no reviewer who is free to vote for it ranked it.
 9. A nominee loses its place only by withdrawing, and a withdrawn proposal is never a current
    nominee.
 10. An alternate is exactly who gets the place if that nominee withdraws next.
+11. The casting vote never overrules the votes, an earlier stage or later preferences.
+12. An empty casting vote gives the same answers as none: the list settles the last ties.
 
 ## Other rules that a user would notice
 - One quota covers open and reserved places alike, even where a cap or a reserved place then lets a
@@ -33,7 +36,13 @@
 - A reserved place that can't be filled is reported, and goes to open competition.
 - Filling every place outranks the committee's favorite. A proposal whose nomination would leave a
   place empty is excluded, however many votes it has.
-- The order of the list settles the last ties, in favor of the proposal that's listed first.
+- A tie that the ballots can't settle goes to the casting vote, in every count. Between proposals
+  that it leaves out, the one that's listed first is the stronger.
+- The rivals in a line about a tie are in the order of the list, whatever the casting vote says.
+- The casting vote is checked after the withdrawals, and before looking for a usable preference: its
+  reviewer first, and then its ranking in order. Ranking a proposal twice is refused, even if it has
+  withdrawn or the chair has a conflict with it.
+- The casting vote isn't a ballot, so what's removed from it isn't among the preferences removed.
 - Nothing is rounded in the count, which is published in full, in exact fractions. No number of
   places is refused as too large.
 - The report gives the number of conflicts declared, in plain digits, even if it's 0. Each different
