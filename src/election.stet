@@ -13,12 +13,13 @@ pub data Election {
   places: Places,
   departments: List<Group>,
   career_stages: List<Group> = [],
-  proposals: List<Proposal>,  // A tie that the ballots can't settle goes to the earlier one.
+  proposals: List<Proposal>,  // A tie that nothing else settles goes to the earlier one.
   reviewers: List<Name>,
   conflicts: List<Conflict>,
   ballots: List<Ballot>,
   withdrawn_before_count: List<Name> = [],  // proposals' ids, which ballots and conflicts may name
-  withdrawn_after_count: List<Name> = [],   // the same, in the order that they take effect
+  withdrawn_after_count: List<Name> = [],  // the same, in the order that they take effect
+  casting_vote: Ballot? = none,  // the chair's, which only settles ties that the ballots can't
 }
 
 // A department or a career stage. It gets at most `cap` places, and at least `reserved` if it can.
@@ -81,6 +82,7 @@ pub type Refusal =
   | voted_twice(reviewer: Text)
   | ranked_twice(reviewer: Text, proposal: Text)
   | withdrawn_twice(proposal: Text)
+  | casting_vote_ranks_twice(proposal: Text)
   | no_preferences
 
 pub Refusal is Shown {
@@ -93,6 +95,7 @@ pub Refusal is Shown {
       :voted_twice(reviewer) => "\"{reviewer}\" has more than one ballot"
       :ranked_twice(reviewer, proposal) => "\"{reviewer}\" ranks \"{proposal}\" more than once"
       :withdrawn_twice(proposal) => "the proposal \"{proposal}\" is withdrawn twice"
+      :casting_vote_ranks_twice(proposal) => "the casting vote ranks \"{proposal}\" more than once"
       :no_preferences => "no ballot ranks a proposal that its reviewer may vote for"
     }
   }
@@ -150,11 +153,12 @@ pub spec fn Election.is_sound(self) -> Bool {
     and (every ballot in @ballots { @admits_ballot(ballot) })
     and @ballots.all_distinct(ballot => ballot.reviewer)
     and (@withdrawn_before_count + @withdrawn_after_count).all_distinct(id => id)
-    and every id in @withdrawn_before_count + @withdrawn_after_count { @has_proposal(id) }
+    and (every id in @withdrawn_before_count + @withdrawn_after_count { @has_proposal(id) })
+    and if @casting_vote is some(vote) { @admits_ballot(vote) }
 }
 
-// Checks the names, the ballots and the withdrawals, and fails with the first Refusal that it
-// finds.
+// Checks the names, the ballots, the withdrawals and the casting vote, and fails with the first
+// Refusal that it finds.
 pub fn Election.validate(self) fails Refusal {
   claim succeeds == @is_sound()
 
@@ -213,6 +217,7 @@ pub fn Election.validate(self) fails Refusal {
   }
 
   check_withdrawals(@withdrawn_before_count + @withdrawn_after_count, proposals)
+  if @casting_vote is some(vote) { check_casting_vote(vote, reviewers, proposals) }
 }
 
 fn check_withdrawals(ids: [Name], proposals: Declared) {
@@ -221,6 +226,19 @@ fn check_withdrawals(ids: [Name], proposals: Declared) {
   for at, id in ids {
     proposals.insist_on(id, "a withdrawal")
     if ids[..at].has(id) { fail Refusal.withdrawn_twice(id) }
+  }
+}
+
+fn check_casting_vote(vote: Ballot, reviewers: Declared, proposals: Declared) {
+  claim succeeds
+    == (reviewers.names.has(vote.reviewer)
+      and vote.ranking.all_distinct(id => id)
+      and every id in vote.ranking { proposals.names.has(id) })
+
+  reviewers.insist_on(vote.reviewer, "the casting vote")
+  for rank, id in vote.ranking {
+    proposals.insist_on(id, "the casting vote")
+    if vote.ranking[..rank].has(id) { fail Refusal.casting_vote_ranks_twice(id) }
   }
 }
 

@@ -131,3 +131,30 @@ test "a withdrawal names a declared proposal, once" {
     == `a withdrawal names the proposal "a", which isn't declared`
   expect refusal_with(list + `: ["A", "B", "A"]`) == `the proposal "A" is withdrawn twice`
 }
+
+fn casting(reviewer: Str, ranking: Str) -> Text {
+  "\"casting_vote\": \{\"reviewer\": \"{reviewer}\", \"ranking\": {ranking}}"
+}
+
+test "any reviewer may have the casting vote, and it may be empty or name a withdrawn proposal" {
+  vote = casting(each("Ann", "Cy"), each(`[]`, `["B", "A"]`))
+  expect refusal_with(vote + each("", `, "withdrawn_before_count": ["A"]`)) == "accepted"
+}
+
+test "a casting vote is refused for its first fault, even if that's about a conflict" {
+  expect refusal_with(casting("ann", `["C"]`))
+    == `the casting vote names the reviewer "ann", which isn't declared`
+  expect refusal_with(casting("Ann", `["B", "a", "B"]`))
+    == `the casting vote names the proposal "a", which isn't declared`
+  expect refusal_with(casting("Ann", `["A", "A", "C"]`))
+    == `the casting vote ranks "A" more than once`
+}
+
+test "the casting vote is checked after the withdrawals" {
+  expect refusal_with(casting("Di", `[]`) + `, "withdrawn_after_count": ["A", "A"]`)
+    == `the proposal "A" is withdrawn twice`
+}
+
+test "there's only one casting vote" {
+  expect refusal_with(casting("Ann", `[]`) + ", " + casting("Bo", `[]`)).contains("appears twice")
+}

@@ -72,6 +72,19 @@ test "a faulty withdrawal ends with 1" with scenarios {
   })
 }
 
+test "a faulty casting vote ends with 1" with scenarios {
+  (vote, complaint) = each(
+    (`{"reviewer": "Bo", "ranking": ["A"]}`, `names the reviewer "Bo", which isn't declared`),
+    (`{"reviewer": "Ann", "ranking": ["B"]}`, `names the proposal "B", which isn't declared`),
+    (`{"reviewer": "Ann", "ranking": ["A", "A"]}`, `ranks "A" more than once`),
+  )
+  input = election_json.replace(`"ballots"`, "\"casting_vote\": {vote}, \"ballots\"")
+  with_tool(() => {
+    expect run_command("-", input: input)
+      == CommandResult { exit_code: 1, stderr: "nominate: the casting vote {complaint}\n" }
+  })
+}
+
 test "a missing file or a wrong command line ends with 2" with scenarios {
   with_tool(() => {
     expect run_command("x")
