@@ -98,6 +98,16 @@ pub fn without_conflicts(election: Election) -> List<Ranking> {
   rankings
 }
 
+// Returns the casting vote of a validated election, or an empty ranking if it has none. The chair's
+// conflicts are removed, as any reviewer's are.
+pub fn casting_ranking(election: Election) -> Ranking {
+  vote = election.casting_vote else return []
+  conflicts = Set.of(election.conflicts)
+  vote.ranking
+    .filter(id => not conflicts.has(Conflict { reviewer: vote.reviewer, proposal: id }))
+    .map(id => election.position_of(id))
+}
+
 // Strikes these proposals out of every ranking, so that later preferences move up.
 pub fn without_withdrawn(rankings: [Ranking], withdrawn: [Position]) -> List<Ranking> {
   claim result.count(ranking => ranking.size > 0)

@@ -210,7 +210,7 @@ pub fn count_votes(
   // Later preferences have to move up, since they settle ties.
   remaining = ballots.without_withdrawn(rankings, withdrawn)
   usable_ballots = remaining.count(ranking => not ranking.is_empty())
-  var order = Order(remaining, election.proposals.size)
+  var order = Order(remaining, ballots.casting_ranking(election), election.proposals.size)
   lookahead = Lookahead(election, with_standing(ledger.standings, keeping, :nominated))
   places = lookahead.places
   prove keeping.size <= places <= election.places

@@ -1,5 +1,5 @@
-fn order_after(rankings: [Ranking], stages: [[u64; 3]]) -> Order {
-  var order = Order(rankings, 3)
+fn order_after(rankings: [Ranking], stages: [[u64; 3]], casting_vote: [Position] = []) -> Order {
+  var order = Order(rankings, casting_vote, 3)
   for stage in stages { order.add_stage(stage.map(votes => Nat.from_u64(votes))) }
   order
 }
@@ -39,4 +39,25 @@ test "when nothing else separates them, the one that's listed first is stronger"
   order = order_after([[2], [1], [0]], [[1, 1, 1]])
   expect order.strongest() == tied(0, [1, 2], :list_order)
   expect order.weakest() == tied(2, [0, 1], :list_order)
+}
+
+test "the casting vote puts what it ranks above what it leaves out, and the list does the rest" {
+  order = order_after([[2], [1], [0]], [[1, 1, 1]], casting_vote: [2])
+  expect order.strongest() == tied(2, [0, 1], :casting_vote)
+  expect order.weakest() == Choice {
+    proposal: 1,
+    ties: [
+      Tie { rivals: [2], settled_by: :casting_vote },
+      Tie { rivals: [0], settled_by: :list_order },
+    ],
+  }
+}
+
+test "the casting vote gives way to the votes, an earlier stage and later preferences" {
+  casting_vote: Ranking = [2, 1, 0]
+  expect order_after([], [[3, 2, 1]], casting_vote).weakest() == Choice { proposal: 2 }
+  expect order_after([], [[3, 2, 1], [3, 2, 2]], casting_vote).weakest()
+    == tied(2, [1], :earlier_stage(1))
+  expect order_after([[0, 1, 2]], [[1, 0, 0]], casting_vote).weakest()
+    == tied(2, [1], :later_preferences)
 }

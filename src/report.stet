@@ -174,6 +174,7 @@ fn rule(tiebreak: Tiebreak) -> Text {
   match tiebreak {
     :earlier_stage(number) => "the votes at stage {number}"
     :later_preferences => "later preferences"
+    :casting_vote => "the chair's casting vote"
     :list_order => "the order of the list of proposals"
   }
 }

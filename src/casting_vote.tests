@@ -1,0 +1,271 @@
+// Whole elections in which the chair has a casting vote.
+import ./count
+import ./election { Ballot, Conflict, Election, Name }
+import ./report
+import ./samples { election_of }
+
+fn report_of(election: Election, with_alternates: Bool = false) -> Text {
+  report.text(election, count.run(election, with_alternates))
+}
+
+// Gives the chair a casting vote, which is written as "B A".
+fn casting(election: Election, ranking: Str, chair: Name = "Ann") -> Election {
+  var changed = copy election
+  changed.reviewers.push_unique(chair)
+  changed.casting_vote = Ballot { reviewer: chair, ranking: ranking.words().map(id => "{id}") }
+  changed
+}
+
+test "the casting vote settles a tie, and needn't agree with the chair's ballot" {
+  election = election_of(1, ["A Law", "B Law"], ["1 A", "1 B"])
+  expect report_of(casting(election, "B A", chair: "r1")) == `
+    Nominees: 1 for 1 place
+      B    Law
+
+    Ballots cast: 2
+    Conflicts of interest declared: 0
+    Quota to exceed: 1
+
+    Stage 1. First preferences.
+      A  1.000
+      B  1.000
+      Active 2 + retained 0 + exhausted 0 = 2
+
+    Stage 2. A is eliminated.
+      Its tie with B was settled by the chair's casting vote.
+      A  0.000  was 1.000  out
+      B  1.000
+      Active 1 + retained 0 + exhausted 1 = 2
+
+    Stage 3. B is nominated, as there's a place for every proposal that's left.
+      No votes move.
+      Active 0 + retained 1 + exhausted 1 = 2
+
+    `
+}
+
+test "its reason comes after later preferences, and before the order of the list" {
+  proposals = ["A Law", "B Law", "C Law", "D Law", "E Law", "F Law"]
+  expect report_of(casting(election_of(1, proposals, ["1 A C", "1 B"]), "F")) == `
+    Nominees: 1 for 1 place
+      A    Law
+
+    Ballots cast: 2
+    Conflicts of interest declared: 0
+    Quota to exceed: 1
+
+    Stage 1. First preferences.
+      A  1.000
+      B  1.000
+      C  0.000
+      D  0.000
+      E  0.000
+      F  0.000
+      Active 2 + retained 0 + exhausted 0 = 2
+
+    Stage 2. E is eliminated.
+      Its tie with C was settled by later preferences.
+      Its tie with F was settled by the chair's casting vote.
+      Its tie with D was settled by the order of the list of proposals.
+      No votes move.
+      Active 2 + retained 0 + exhausted 0 = 2
+
+    Stage 3. D is eliminated.
+      Its tie with C was settled by later preferences.
+      Its tie with F was settled by the chair's casting vote.
+      No votes move.
+      Active 2 + retained 0 + exhausted 0 = 2
+
+    Stage 4. F is eliminated.
+      Its tie with C was settled by later preferences.
+      No votes move.
+      Active 2 + retained 0 + exhausted 0 = 2
+
+    Stage 5. C is eliminated.
+      No votes move.
+      Active 2 + retained 0 + exhausted 0 = 2
+
+    Stage 6. B is eliminated.
+      Its tie with A was settled by the order of the list of proposals.
+      A  1.000
+      B  0.000  was 1.000  out
+      Active 1 + retained 0 + exhausted 1 = 2
+
+    Stage 7. A is nominated, as there's a place for every proposal that's left.
+      No votes move.
+      Active 0 + retained 1 + exhausted 1 = 2
+
+    `
+}
+
+test "a nominee that only the casting vote ranks is still unranked" {
+  proposals = ["A Law", "B Law", "C Art", "D Art"]
+  election =
+    election_of(2, proposals, ["2 A B", "1 B A"], conflicts: [("r3", "C")], reserved: [("Art", 1)])
+  expect report_of(casting(election, "D C")) == `
+    Nominees: 2 for 2 places
+      A    Law
+      D    Art
+    Unranked: D is nominated, though no ballot has a usable preference for it.
+
+    Ballots cast: 3
+    Conflicts of interest declared: 1
+    Quota to exceed: 1
+
+    Stage 1. First preferences.
+      A  2.000
+      B  1.000
+      C  0.000
+      D  0.000
+      Active 3 + retained 0 + exhausted 0 = 3
+
+    Stage 2. A exceeds the quota and is nominated, passing on 1/2 of its votes.
+      A  1.000  was 2.000  nominated
+      B  2.000  was 1.000
+      C  0.000
+      D  0.000
+      Active 2 + retained 1 + exhausted 0 = 3
+
+    Stage 3. Excluded to make room: B.
+      B: nominating it would leave a reserved place unfilled.
+      A  1.000             nominated
+      B  0.000  was 2.000  out
+      C  0.000
+      D  0.000
+      Active 0 + retained 1 + exhausted 2 = 3
+
+    Stage 4. C is eliminated.
+      Its tie with D was settled by the chair's casting vote.
+      No votes move.
+      Active 0 + retained 1 + exhausted 2 = 3
+
+    Stage 5. D is nominated, as there's a place for every proposal that's left.
+      No votes move.
+      Active 0 + retained 1 + exhausted 2 = 3
+
+    `
+}
+
+test "it chooses between winners, and orders the proposals that are excluded together" {
+  proposals = ["A Law", "B Law", "C Law", "D Law", "E Art"]
+  election = election_of(2, proposals, ["2 A", "2 B", "1 E"], caps: [("Law", 1)])
+  expect report_of(casting(election, "D B C A")) == `
+    Nominees: 2 for 2 places
+      B    Law
+      E    Art
+
+    Ballots cast: 5
+    Conflicts of interest declared: 0
+    Quota to exceed: 1 2/3
+
+    Stage 1. First preferences.
+      A  2.000
+      B  2.000
+      C  0.000
+      D  0.000
+      E  1.000
+      Active 5 + retained 0 + exhausted 0 = 5
+
+    Stage 2. B exceeds the quota and is nominated, passing on 1/6 of its votes.
+      Its tie with A was settled by the chair's casting vote.
+      A  2.000
+      B  1.667  was 2.000  nominated  exactly 1 2/3
+      C  0.000
+      D  0.000
+      E  1.000
+      Active 3 + retained 1 2/3 + exhausted 1/3 = 5
+
+    Stage 3. Excluded by a cap: A, D, C.
+      A: the department Law is at its cap.
+      D: the department Law is at its cap.
+      C: the department Law is at its cap.
+      A  0.000  was 2.000  out
+      B  1.667             nominated  exactly 1 2/3
+      E  1.000
+      Active 1 + retained 1 2/3 + exhausted 2 1/3 = 5
+
+    Stage 4. E is nominated, as there's a place for every proposal that's left.
+      No votes move.
+      Active 0 + retained 2 2/3 + exhausted 2 1/3 = 5
+
+    `
+}
+
+test "it settles ties in recounts and for alternates, and may name withdrawn proposals" {
+  var election = election_of(1, ["A Law", "B Law", "C Law", "D Law", "E Law"], ["1 E A", "1 A"])
+  election.withdrawn_before_count = ["E"]
+  election.withdrawn_after_count = ["A"]
+  expect report_of(casting(election, "E A D C"), with_alternates: true) == `
+    Nominees: 1 for 1 place
+      D    Law
+    Unranked: D is nominated, though no ballot has a usable preference for it.
+    Withdrawn: E, before the count.
+    Withdrawn: A, replaced by D.
+    If D withdraws: replaced by C.
+
+    Ballots cast: 2
+    Conflicts of interest declared: 0
+    Quota to exceed: 1
+
+    Stage 1. First preferences.
+      A  2.000
+      B  0.000
+      C  0.000
+      D  0.000
+      Active 2 + retained 0 + exhausted 0 = 2
+
+    Stage 2. A exceeds the quota and is nominated, passing on 1/2 of its votes.
+      A  1.000  was 2.000  nominated
+      B  0.000
+      C  0.000
+      D  0.000
+      Active 0 + retained 1 + exhausted 1 = 2
+
+    Recount after A withdrew
+    Keeping their places: none
+    Quota to exceed: 0
+
+    Stage 1. First preferences.
+      B  0.000
+      C  0.000
+      D  0.000
+      Active 0 + retained 0 + exhausted 2 = 2
+
+    Stage 2. B is eliminated.
+      Its tie with C, D was settled by the chair's casting vote.
+      No votes move.
+      Active 0 + retained 0 + exhausted 2 = 2
+
+    Stage 3. C is eliminated.
+      Its tie with D was settled by the chair's casting vote.
+      No votes move.
+      Active 0 + retained 0 + exhausted 2 = 2
+
+    Stage 4. D is nominated, as there's a place for every proposal that's left.
+      No votes move.
+      Active 0 + retained 0 + exhausted 2 = 2
+
+    `
+}
+
+test "it doesn't save an election with no usable preference, but is checked first" {
+  election = election_of(1, ["A Law", "B Law"], ["2"])
+  expect count.run(casting(election, "B A")) fails :no_preferences
+  expect count.run(casting(election, "B A B")) fails :casting_vote_ranks_twice("B")
+}
+
+test "it can't favor a proposal that the chair has a conflict with" {
+  var election = election_of(1, ["A", "B"], ["1 A", "1 B"])
+  election.conflicts.push(Conflict { reviewer: "Ann", proposal: "B" })
+  expect report_of(casting(election, "B")) == report_of(casting(election, ""))
+
+  biased = casting(election, each("B A", "A B"))
+  expect report_of(biased) == report_of(casting(election, "A"))
+  expect count.run(biased).nominees == [0]
+  expect count.run(biased).removed_preferences == 0
+}
+
+test "a proposal that the chair has a conflict with counts as left out, even if it's listed first" {
+  election = election_of(1, ["A", "B"], ["1 B", "1 A"], conflicts: [("r1", "A")])
+  expect count.run(casting(election, "A B", chair: "r1")).nominees == [1]
+}
