@@ -121,6 +121,35 @@ pub fn with_withdrawals(election: Election, seed: Int) -> Election {
   changed
 }
 
+// The chair is a reviewer with a ballot, or a new one with many conflicts, and ranks any proposals.
+fn with_casting_vote(election: Election, seed: Int) -> Election {
+  var changed = copy election, rng = random.new(-seed)
+  var ids = election.proposals.map(proposal => proposal.id)
+  var reviewer = election.reviewers[rng.below(election.reviewers.size)]
+  if rng.chance(0.5) {
+    reviewer = "Ann"
+    changed.reviewers.push(reviewer)
+    for id in ids {
+      if rng.chance(0.3) { changed.conflicts.push(Conflict { reviewer, proposal: id }) }
+    }
+  }
+
+  rng.shuffle(edit ids)
+  changed.casting_vote = Ballot { reviewer, ranking: copy ids[..rng.below(ids.size + 1)] }
+  changed
+}
+
+// A casting vote and withdrawals, in a small election or now and then one of nineteen proposals.
+pub fn chaired_election(seed: Int) -> Election {
+  election = match seed % 20 {
+    0 => short_ballot_election(seed)
+    1..=9 => random_election(seed)
+    else => crossed_election(seed)
+  }
+
+  with_withdrawals(with_casting_vote(election, seed), seed)
+}
+
 // The earlier groups are chosen far more often than the later ones.
 fn skewed_choice(edit rng: random.Rng, groups: [Group]) -> Name? {
   if groups.is_empty() { return none }
@@ -230,6 +259,12 @@ pub fn usable_rankings(election: Election) -> List<List<Int>> {
   )
 }
 
+// What the casting vote ranks, best first, less the chair's conflicts.
+pub fn chairs_choices(election: Election) -> List<Int> {
+  vote = election.casting_vote else return []
+  usable_rankings(Election { ..election, ballots: [vote] })[0]
+}
+
 // What the model did to reach a stage, and what it had to choose from.
 pub data Step {
   action: Action,
@@ -241,6 +276,7 @@ pub type Action = capped(List<Int>) | hopeless(List<Int>) | won(Int) | lost(Int)
 
 pub data Model {
   rankings: List<List<Int>>,
+  chairs_choices: List<Int>,
   weights: List<Ratio>,
   standings: List<Standing>,
   kept: List<Ratio>,
@@ -283,6 +319,7 @@ fn Model.is_stronger(self, a: Int, b: Int) -> Bool {
     if lead != 0 { return lead > 0 }
   }
 
+  if @chairs_choices.first_where(it => it == a or it == b) is some(first) { return first == a }
   a < b
 }
 
@@ -320,6 +357,7 @@ pub fn model_count(election: Election, withdrawn: [Int] = [], keeping: [Int] = [
   var model = Model {
     weights: List.filled(rankings.size, ratio(1)),
     rankings,
+    chairs_choices: chairs_choices(election),
     standings: List.filled(election.proposals.size, Standing.continuing),
     kept: List.filled(election.proposals.size, ratio(0)),
     allowed,

@@ -4,8 +4,9 @@ import ./count
 import ./election { Conflict, Election }
 import ./ledger { Standing }
 import ./model {
-  Model, Ratio, Step, crossed_election, full_size_election, group_sizes, is_allowed, model_count,
-  random_election, ratio, reserved_filled, short_ballot_election, usable_rankings, with_withdrawals,
+  Model, Ratio, Step, chaired_election, crossed_election, full_size_election, group_sizes,
+  is_allowed, model_count, random_election, ratio, reserved_filled, short_ballot_election,
+  usable_rankings, with_withdrawals,
 }
 import ./report
 
@@ -83,6 +84,33 @@ test "those withdrawals have every kind of effect, and their recounts give every
   }
 
   expect recounts.contains("is at its cap")
+}
+
+test "every figure and reason is the model's when the chair has a casting vote" {
+  expect_transcript(chaired_election(each(20_000..21_000)))
+}
+
+test "those casting votes settle every kind of tie, in first counts and in recounts" {
+  reports = List.filled_by(1000, at => {
+    election = chaired_election(20_000 + at)
+    report.text(election, count.run(election))
+  })
+
+  first_counts = reports.map(printed => printed.cut_text("Recount after").0).join("")
+  recounts = reports.filter_map(printed => printed.cut_text("Recount after").1).join("")
+  for counts in [first_counts, recounts] {
+    lines = counts.lines()
+    var above = List<Text>()
+    for at, line in lines {
+      if line.ends_with("casting vote.") { above.push(lines[at - 1]) }
+    }
+
+    for words in ["exceeds the quota", "is eliminated", "is protected", "later preferences"] {
+      expect above.any(line => line.contains(words))
+    }
+
+    expect counts.contains("casting vote.\n  Its tie")
+  }
 }
 
 fn expect_transcript(election: Election) {
@@ -286,6 +314,8 @@ fn tie_lines(model: Model, at: Int, chosen: Int, candidates: [Int]) -> List<Text
 
   ranks = ranks_given(model, chosen)
   lines += settle(edit level, "later preferences", it => ranks_given(model, it) != ranks)
+  named = model.chairs_choices
+  lines += settle(edit level, "the chair's casting vote", it => named.has(it) or named.has(chosen))
   lines + settle(edit level, "the order of the list of proposals", _ => true)
 }
 
