@@ -1,6 +1,8 @@
 // Whole elections in which the chair has a casting vote.
+import random
 import ./count
 import ./election { Ballot, Conflict, Election, Name }
+import ./model { chaired_election, chairs_choices, usable_rankings }
 import ./report
 import ./samples { election_of }
 
@@ -268,4 +270,71 @@ test "it can't favor a proposal that the chair has a conflict with" {
 test "a proposal that the chair has a conflict with counts as left out, even if it's listed first" {
   election = election_of(1, ["A", "B"], ["1 B", "1 A"], conflicts: [("r1", "A")])
   expect count.run(casting(election, "A B", chair: "r1")).nominees == [1]
+}
+
+// The tests below judge only the result, so they'd catch a rule that the model has wrong too.
+
+fn without_casting_vote(election: Election) -> Election {
+  Election { ..election, casting_vote: none }
+}
+
+test "an empty casting vote changes nothing" {
+  election = chaired_election(each(21_000..21_500))
+  expect report_of(casting(election, ""), with_alternates: true)
+    == report_of(without_casting_vote(election), with_alternates: true)
+}
+
+test "the first decision that it changes is between proposals that the ballots can't separate" {
+  var changed_counts = 0
+  for seed in 21_500..22_500 {
+    election = Election { ..chaired_election(seed), withdrawn_before_count: [] }
+    stages = count.run(election).stages
+    plain = count.run(without_casting_vote(election)).stages
+    for at, stage in stages {
+      if stage.standings == plain[at].standings { continue }
+      swapped = List<Int>
+        .filled_by(election.proposals.size, it => it)
+        .filter(it => stage.standings[it] != plain[at].standings[it])
+      [a, b] = swapped else panic("one proposal is chosen in place of another")
+      expect plain[..at].all(earlier => earlier.tally.held[a] == earlier.tally.held[b])
+      expect ranks_of(election, a) == ranks_of(election, b)
+      changed_counts += 1
+      break
+    }
+  }
+
+  expect changed_counts >= 100
+}
+
+fn ranks_of(election: Election, proposal: Int) -> List<Int> {
+  usable_rankings(election)
+    .filter_map(ranking => ranking.find(proposal))
+    .map(it => Int(it))
+    .sorted()
+}
+
+test "it gives the nominees and alternates that listing the chair's choices first would" {
+  election = chaired_election(each(22_500..23_500))
+  chosen = chairs_choices(election).map(at => election.proposals[at])
+  var relisted = without_casting_vote(election)
+  relisted.proposals = chosen + election.proposals.filter(it => not chosen.has(it))
+  expect report_of(election, with_alternates: true).cut_text("Stage 1.").0
+    == report_of(relisted, with_alternates: true).cut_text("Stage 1.").0
+}
+
+test "the report is the same whether or not the chair ranks a conflict, and wherever" {
+  seed = each(23_500..24_000)
+  election = chaired_election(seed)
+  var vote = election.casting_vote else panic("it has one"), rng = random.new(seed)
+  is_ranked = each(false, true)
+  for conflict in election.conflicts {
+    if conflict.reviewer != vote.reviewer { continue }
+    vote.ranking.retain(id => id != conflict.proposal)
+    if is_ranked {
+      vote.ranking.insert(rng.below(vote.ranking.size + 1), conflict.proposal)
+    }
+  }
+
+  expect report_of(Election { ..election, casting_vote: vote }, with_alternates: true)
+    == report_of(election, with_alternates: true)
 }

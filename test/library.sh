@@ -7,7 +7,7 @@ stet new office tool empty
 cd office
 stet add "$library" university/nominate
 cat > src/main.stet <<'END'
-import university/nominate { Election, Outcome }
+import university/nominate { Ballot, Election, Outcome }
 
 const source = `
   {
@@ -32,12 +32,25 @@ fn main() {
     Console.print("replaced by {recount.replacements}, then by {later.alternates[0].replacements}")
   }
 
+  tied = Election {
+    ..election,
+    places: 1,
+    reviewers: ["Ann", "Bo"],
+    ballots: election.ballots + [Ballot { reviewer: "Bo", ranking: ["A"] }],
+    casting_vote: Ballot { reviewer: "Bo", ranking: ["B"] },
+  }
+
+  if nominate.run(tied).stages[1].event is :eliminated(choice, _) {
+    if choice.ties[0].settled_by is :casting_vote { Console.print("{choice.proposal} lost") }
+  }
+
   Console.print(nominate.report_text(election, outcome))
 }
 END
 
 stet run src/main.stet > printed
-[ "$(head -n 4 printed)" = "[1, 0] with 1
+[ "$(head -n 5 printed)" = "[1, 0] with 1
 unranked: [0]
 replaced by [0], then by []
+0 lost
 Nominees: 2 for 2 places" ] || { cat printed; exit 1; }
