@@ -101,6 +101,13 @@ pub fn without_conflicts(election: Election) -> List<Ranking> {
 // Returns the casting vote of a validated election, or an empty ranking if it has none. The chair's
 // conflicts are removed, as any reviewer's are.
 pub fn casting_ranking(election: Election) -> Ranking {
+  claim if election.casting_vote is some(cast) {
+    has_ids(election, result, usable(election, cast.reviewer, cast.ranking))
+      and every proposal in result { is_free_of_conflict(election, cast, proposal) }
+  } else {
+    result.size == 0
+  }
+
   vote = election.casting_vote else return []
   conflicts = Set.of(election.conflicts)
   vote.ranking

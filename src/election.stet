@@ -187,6 +187,10 @@ pub fn Election.validate(self) fails Refusal {
     proposals.insist_on(conflict.proposal, "a conflict")
   }
 
+  prove every conflict in @conflicts {
+    @reviewers.has(conflict.reviewer) and @has_proposal(conflict.proposal)
+  }
+
   var voters = Set<Text>()
   for at, ballot in @ballots {
     invariant every earlier in @ballots[..at] { @admits_ballot(earlier) }

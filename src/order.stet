@@ -22,8 +22,42 @@ pub type Order {
   casting_ranks: List<Int>,       // each proposal's, with all that are left out equal last
   history: List<List<Nat>> = [],  // what each proposal held at each stage
 }
+  claim every proposal in @strongest_first { proposal < @preferences.size }
+
+  // No rule ever overrules one that comes before it.
+  claim every later, b in @strongest_first {
+    every earlier in 0..later { @is_stronger(@strongest_first[earlier], b) }
+  }
+
+// The first rule that separates the two proposals favors `a`.
+spec fn Order.is_stronger(self, a: Int, b: Int) -> Bool {
+  if lead(@history, a, b) != 0 { return lead(@history, a, b) > 0 }
+  if min(a, b) < 0 or max(a, b) >= min(@preferences.size, @casting_ranks.size) { return false }
+  if @preferences[a] != @preferences[b] { return @preferences[a] > @preferences[b] }
+  if @casting_ranks[a] != @casting_ranks[b] { return @casting_ranks[a] < @casting_ranks[b] }
+  a < b
+}
+
+// How far `a` was ahead of `b` at the latest stage where they differed, or 0 if they never did.
+spec fn lead(history: [List<Nat>], a: Int, b: Int) -> Int {
+  held = history.last() else return 0
+  ahead = amount(held, a) - amount(held, b)
+  if ahead != 0 { ahead } else { lead(history[..history.size - 1], a, b) }
+}
+
+spec fn amount(held: [Nat], proposal: Int) -> Int {
+  if held.get(proposal) is some(units) { units.value() } else { 0 }
+}
 
 pub fn Order.new(rankings: [Ranking], casting_vote: [Position], proposal_count: Size) -> Order {
+  // The casting vote prefers `a` just when it ranks `a`, and doesn't rank `b` as high.
+  claim every a, rank_of_a in result.casting_ranks {
+    every b, rank_of_b in result.casting_ranks {
+      (rank_of_a < rank_of_b)
+        == (casting_vote.find(a) is some(at) and not casting_vote[..at + 1].has(b))
+    }
+  }
+
   depth = rankings.map(ranking => ranking.size).max() else 0
   var preferences = List.filled(proposal_count, List.filled(depth, 0))
   for ranking in rankings {
@@ -37,16 +71,57 @@ pub fn Order.new(rankings: [Ranking], casting_vote: [Position], proposal_count: 
 
   // The sorts are stable, so later preferences outrank the casting vote, which outranks the list.
   var strongest_first = List<Position>()
-  for proposal in 0..proposal_count { strongest_first.push(proposal) }
+  for proposal in 0..proposal_count {
+    invariant strongest_first.size == proposal and every at, each in strongest_first { each == at }
+
+    strongest_first.push(proposal)
+  }
+
   strongest_first.sort_with((a, b) => casting_ranks[a] < casting_ranks[b])
+  prove preferences.size == proposal_count
+  prove every each in strongest_first { each < proposal_count }
+  prove every later, b in strongest_first {
+    every earlier in 0..later {
+      a = strongest_first[earlier]
+      casting_ranks[a] < casting_ranks[b] or (casting_ranks[a] == casting_ranks[b] and a < b)
+    }
+  }
+
+  prove is_strict_weak_order(strongest_first, (a, b) => preferences[a] > preferences[b])
   strongest_first.sort_with((a, b) => preferences[a] > preferences[b])
   Order { strongest_first, preferences, casting_ranks }
 }
 
 // The sort is stable, so proposals that are level keep their order from the stage before.
 pub fn Order.add_stage(edit self, held: [Nat]) {
+  require held.size == @preferences.size
+
+  spec before = self
+  prove is_strict_weak_order(@strongest_first, (a, b) => held[a].compare(held[b]) > 0)
   @strongest_first.sort_with((a, b) => held[a].compare(held[b]) > 0)
+  prove every each in @strongest_first { each < held.size }
+  prove every later, b in @strongest_first {
+    every earlier in 0..later { held[@strongest_first[earlier]].value() >= held[b].value() }
+  }
+
+  prove every later, b in @strongest_first {
+    every earlier in 0..later {
+      a = @strongest_first[earlier]
+      held[a].value() > held[b].value() or before.is_stronger(a, b)
+    }
+  }
+
   @history.push(copy held)
+  prove every a in 0..held.size {
+    every b in 0..held.size {
+      lead(@history, a, b)
+        == if held[a].value() == held[b].value() {
+          lead(before.history, a, b)
+        } else {
+          held[a].value() - held[b].value()
+        }
+    }
+  }
 }
 
 // Chooses the first of the candidates, which are in this order or in its reverse.
