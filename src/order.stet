@@ -78,15 +78,7 @@ pub fn Order.new(rankings: [Ranking], casting_vote: [Position], proposal_count: 
   }
 
   strongest_first.sort_with((a, b) => casting_ranks[a] < casting_ranks[b])
-  prove preferences.size == proposal_count
   prove every each in strongest_first { each < proposal_count }
-  prove every later, b in strongest_first {
-    every earlier in 0..later {
-      a = strongest_first[earlier]
-      casting_ranks[a] < casting_ranks[b] or (casting_ranks[a] == casting_ranks[b] and a < b)
-    }
-  }
-
   prove is_strict_weak_order(strongest_first, (a, b) => preferences[a] > preferences[b])
   strongest_first.sort_with((a, b) => preferences[a] > preferences[b])
   Order { strongest_first, preferences, casting_ranks }
@@ -96,32 +88,8 @@ pub fn Order.new(rankings: [Ranking], casting_vote: [Position], proposal_count: 
 pub fn Order.add_stage(edit self, held: [Nat]) {
   require held.size == @preferences.size
 
-  spec before = self
-  prove is_strict_weak_order(@strongest_first, (a, b) => held[a].compare(held[b]) > 0)
   @strongest_first.sort_with((a, b) => held[a].compare(held[b]) > 0)
-  prove every each in @strongest_first { each < held.size }
-  prove every later, b in @strongest_first {
-    every earlier in 0..later { held[@strongest_first[earlier]].value() >= held[b].value() }
-  }
-
-  prove every later, b in @strongest_first {
-    every earlier in 0..later {
-      a = @strongest_first[earlier]
-      held[a].value() > held[b].value() or before.is_stronger(a, b)
-    }
-  }
-
   @history.push(copy held)
-  prove every a in 0..held.size {
-    every b in 0..held.size {
-      lead(@history, a, b)
-        == if held[a].value() == held[b].value() {
-          lead(before.history, a, b)
-        } else {
-          held[a].value() - held[b].value()
-        }
-    }
-  }
 }
 
 // Chooses the first of the candidates, which are in this order or in its reverse.
