@@ -64,8 +64,9 @@ stage takes the first of these steps that applies:
 
 Votes move to the ballot's next continuing choice, and are *exhausted* if it has none. Those held by
 continuing proposals are *active*, and those held by nominees are *retained*. A tie is settled by
-the latest stage at which the proposals differed, then by second preferences, third and so on, and
-last by the order of the list. [NOTES.md](NOTES.md) has the rules that the spec doesn't give.
+the latest stage at which the proposals differed, then by second preferences, third and so on, then
+by any casting vote, and last by the order of the list. [NOTES.md](NOTES.md) has the rules that the
+spec doesn't give.
 
 One quota covers open and reserved places alike, so **a cap or a reserved place can let a minority's
 favorite take an open place.** Say that there are two places, and one is reserved for D. Of thirteen
@@ -116,6 +117,30 @@ come in if each nominee withdrew next, without printing those recounts:
 Each recount publishes more totals from the same ballots, so a small committee's votes are easier to
 work out.
 
+## The chair's casting vote
+
+An election may have one casting vote, written like a ballot:
+
+```json
+"casting_vote": {"reviewer": "Ann", "ranking": ["C", "B"]}
+```
+
+It settles just the ties that would otherwise go to the order of the list, in the first count, in
+recounts and for alternates. The proposal that it ranks higher is the stronger, and one that it
+ranks is stronger than one that it leaves out. Between two that it leaves out, the list decides.
+Proposals that the report lists by strength follow this order too. The reason doesn't name the
+chair, but it does show some of the chair's ranking:
+
+    Its tie with A, C was settled by the chair's casting vote.
+
+It isn't a ballot. It counts for nothing in the ballots cast, the quota, later preferences or
+"Unranked", and can't save an election with no usable preference. The chair may have an ordinary
+ballot too, which needn't agree. The ranking may be empty, and may name withdrawn proposals. An
+undeclared name is refused, and so is a proposal that's ranked twice.
+
+**The chair's conflicts of interest apply to it.** A proposal that the chair has a conflict with
+counts as left out, so it loses such a tie to any other that the chair ranks.
+
 ## The library
 
 Add it to a Stet program with `stet add DIR university/nominate`, and `import university/nominate`.
@@ -126,14 +151,17 @@ code, as [examples/from_code.stet](examples/from_code.stet) does, or read one wi
 any input or output.
 
 The outcome's `unranked` lists the nominees that the report flags, by their positions in the list of
-proposals. Its `removed_preferences` is the number of preferences removed for conflicts. That's for
-the office's own records, since it could show that a conflicted reviewer ranked the proposal.
+proposals. Its `removed_preferences` is the number removed from the ballots for conflicts. That's
+for the office's own records, since it could show that a conflicted reviewer ranked the proposal.
 
 Its `nominees`, `shortfalls` and `unranked` describe the final list, while its `quota` and `stages`
 are the first count's. `withdrawals` gives each one's effect, with any recount in full. Positions
 never shift, and a count shows a proposal that has withdrawn as `out` from its first stage.
 `nominate.run(election, with_alternates: true)` also fills in `alternates`, which the report then
 prints.
+
+`Election.casting_vote` is an optional `Ballot`. A `Tie` that it settled has `:casting_vote` as its
+`settled_by`.
 
 ## What's proved, and what isn't
 
@@ -177,10 +205,15 @@ Also proved:
 - Removing conflicts drops just the conflicted preferences, and keeps the rest in order. The
   rankings that it leaves are the same whether or not a conflict was ranked, and wherever it was.
   That the whole report is then the same is only tested.
+- The casting vote that's used has just the preferences that the chair has no conflict with, in the
+  order that they were written.
+- The order of strength goes by the votes, earlier stages, later preferences, the casting vote and
+  the list, and none of those overrules one before it. Adding up the later preferences, that the
+  count chooses by this order, and the reason that it gives, are only tested.
 - An election is refused if a name is undeclared or declared twice, a proposal lacks the career
-  stage that it needs, a reviewer votes twice or ranks a proposal twice, a proposal withdraws twice,
-  or no ballot has a usable preference for a proposal that's in the first count. No other `Election`
-  is refused.
+  stage that it needs, a reviewer has two ballots, a ballot or the casting vote ranks a proposal
+  twice, a proposal withdraws twice, or no ballot has a usable preference for a proposal that's in
+  the first count. No other `Election` is refused.
 
 The proofs begin at the `Election` and stop at the `Outcome`, so they cover neither the JSON nor the
 printed report. They're about counts that end, and rely on the claims of Stet's own packages, such
@@ -205,6 +238,11 @@ Only tested:
 - That a recount fills all the places and reserved places that it can, and that an alternate is
   exactly who comes in if that nominee withdraws next, each in about 1,000 elections.
 - That withdrawing before the count is the same as being edited out, in 600 elections.
+- That the casting vote settles the right ties, in recounts too. For 1,000 elections each, the whole
+  report is the model's, the nominees and alternates are those that listing the chair's choices
+  first would give, and the first decision that it changes is one that the ballots leave open.
+- That an empty casting vote changes nothing, and that the report is the same whether or not the
+  chair ranks a conflict, each in 500 elections.
 - That the search for the best list ends, and that the count of a sound election doesn't panic.
 - The printed report. Every line of it, with each figure and reason, is compared with the model's,
   for 3,000 small elections and 500 of nineteen proposals.
