@@ -165,8 +165,12 @@ prints.
 
 ## What's proved, and what isn't
 
-`nominate.run` just calls `count.run`, in [src/count.stet](src/count.stet). Proved of the first
-count and of every recount that it returns:
+The proofs show that no vote is lost or made up, that no ballot counts for a proposal that its
+reviewer has a conflict with, and that no cap is exceeded. **That the right proposals win, and that
+every place is filled that could be, is only tested.**
+
+The claims are on `count.run`, in [src/count.stet](src/count.stet), which `nominate.run` just calls.
+Proved of the first count and of every recount that it returns:
 
 - The count starts with the proposals that have withdrawn so far out, and all the others continuing.
   Each later stage nominates or excludes just the proposals that it says it does, and no decision is
@@ -179,11 +183,11 @@ count and of every recount that it returns:
   from ballots whose reviewers declared no conflict with it.
 - At every stage, each part of a ballot that no nominee retains is with the best choice on it that's
   still continuing and has no conflict. It's exhausted only if there's none.
-- The quota is the ballots that still have a usable preference, divided by one more than the
-  nominees. A proposal that's said to exceed it did so, and retains exactly the quota from then on.
+- The quota is the number of ballots with a usable preference, divided by one more than the number
+  of nominees. A proposal that's said to exceed it did so, and then retains exactly the quota.
 - There are no more nominees than places, and no department or career stage has more than its cap.
-- A proposal that's said to be excluded by a cap is in the group that's named, and the nominees do
-  fill that group's cap.
+- A proposal that's said to be excluded by a cap is in the group that's named, and that group is at
+  its cap by the end of the count.
 
 Proved of the withdrawals and the final list:
 
@@ -205,20 +209,19 @@ Also proved:
 - Removing conflicts drops just the conflicted preferences, and keeps the rest in order. The
   rankings that it leaves are the same whether or not a conflict was ranked, and wherever it was.
   That the whole report is then the same is only tested.
-- The casting vote that's used has just the preferences that the chair has no conflict with, in the
-  order that they were written.
-- The order of strength goes by the votes, earlier stages, later preferences, the casting vote and
-  the list, and none of those overrules one before it. Adding up the later preferences, that the
-  count chooses by this order, and the reason that it gives, are only tested.
+- Removing the chair's conflicts from the casting vote drops just those, and keeps the order.
+  That ties are then settled by what's left, and so never in favor of a conflict, is only tested.
+- Proposals are sorted by votes, earlier stages, later preferences, the casting vote and the list,
+  and none of those overrules one before it. Only the sorting is proved. That the count gives it the
+  right figures, follows its answer and reports the right reason is only tested.
 - An election is refused if a name is undeclared or declared twice, a proposal lacks the career
   stage that it needs, a reviewer has two ballots, a ballot or the casting vote ranks a proposal
   twice, a proposal withdraws twice, or no ballot has a usable preference for a proposal that's in
   the first count. No other `Election` is refused.
 
 The proofs begin at the `Election` and stop at the `Outcome`, so they cover neither the JSON nor the
-printed report. They're about counts that end, and rely on the claims of Stet's own packages, such
-as `big`. They take nothing on trust from the search for the best list, and so don't show that it
-finds one.
+printed report. They don't rule out a crash or a hang, and they rely on the claims of Stet's own
+packages, such as `big`.
 
 Checked on every call: reducing a fraction to its lowest terms leaves its value alone. What's proved
 of the quota, and of amounts that are read as fractions, rests on that check.
@@ -243,7 +246,7 @@ Only tested:
   first would give, and the first decision that it changes is one that the ballots leave open.
 - That an empty casting vote changes nothing, and that the report is the same whether or not the
   chair ranks a conflict, each in 500 elections.
-- That the search for the best list ends, and that the count of a sound election doesn't panic.
+- That an election which isn't refused is counted to the end, without a crash or a hang.
 - The printed report. Every line of it, with each figure and reason, is compared with the model's,
   for 3,000 small elections and 500 of nineteen proposals.
 - That a choice which the votes alone don't explain is given a reason.
