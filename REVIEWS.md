@@ -55,3 +55,47 @@ These follow the written rules, but could hurt someone. A ballot is written here
 6. **Many places are slow, and nothing says so while it runs** (already accepted). With 200 ballots,
    18 places from nineteen proposals took 6 seconds, or 42 with alternates. Twenty from forty took
    102 seconds, for a report of 56 MB. Four from nineteen took 0.14 seconds with 20,000 ballots.
+
+## 2027-01-08, of 51d872e
+
+I looked where the review above didn't, and found no new bug. The code hasn't changed, so its bug
+and its six cases still stand.
+
+### What I tried
+- Replaying the printed report from the ballots, in exact fractions, for 9,372 random elections with
+  5,690 recounts. Every row of every table of votes agreed, as did the lines for empty, unfilled,
+  unranked and withdrawn. Each count filled as many places and reserved places as any list could.
+- In the same elections, withdrawing each nominee to check its alternate, tripling every ballot,
+  moving conflicted preferences, and shuffling the ballots and groups. No answer changed.
+- Files reached through links, a named pipe that pauses, odd file names, a byte-order mark, closed
+  input and output, and a report that's cut short by a limit on its size.
+- Ids and titles with commas, Hebrew, Persian, Chinese and emoji, and a title of 5 MB.
+- Every proposal withdrawing in turn, 2,000 unused departments, and up to nineteen places with
+  9 to 25 ballots. None took over 0.2 seconds. 300 proposals in 80 departments took 4, with
+  alternates.
+- From another program, writing an `Election` as JSON and reading it back, and an empty election.
+
+### For the owner to decide
+These follow the written rules too.
+
+7. **The order in which withdrawals are listed can change who's nominated,** and the report doesn't
+   say so. In examples/nineteen-teams.json, `"withdrawn_after_count": ["P11", "P17"]` brings in P07
+   and P12, while `["P17", "P11"]` brings in P08 and P13. If two teams pull out on the same day,
+   whoever types the list chooses. Swapping two nominees' withdrawals changed the final list in 409
+   of 1,000 elections with thirteen random ballots and four places. Even a loser's turn matters:
+   with one place and the ballots A C, B C, B D and D C, B wins, and is replaced by C if A is listed
+   before it, or by D if A is listed after it.
+8. **A withdrawal after the count can leave a reserved place unfilled, though a proposal for it
+   remains** (already accepted). There are two places, one reserved for the early career stage. A
+   and C are early. B and C are in Law, capped at one, and A and D are in Art. The ballots are three
+   of A, two of B, and one each of C and D, so A and B win. If A then withdraws, the list is B and
+   D, with an "Unfilled" line. Had it withdrawn before the count, the list would be C and D.
+9. **The count can give away one reviewer's ranking,** as README.md warns. Of thirteen reviewers,
+   twelve have a conflict with A, and split evenly between B and C. The other ranks A C. Anyone who
+   knows the conflicts can read from stages 1 and 2 that this reviewer put A first and C second.
+10. **Two spellings that look alike in other ways count as two people.** Declare both "O'Neil" and
+    "O’Neil" (a curly apostrophe), with a conflict with A under one and a ballot for A under the
+    other. A wins on that vote, with no warning. README.md doesn't promise to refuse this pair.
+11. **Some allowed ids print unclearly.** With the proposals "Lee", "Wu" and "Lee, Wu", the line
+    "If Wu withdraws: replaced by Lee, Wu." names one proposal, but reads as two. An id that ends in
+    a direction mark (`"A\u200e"`) is "A" in the tables, but has a U+FFFD after it in the sentences.
