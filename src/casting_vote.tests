@@ -267,9 +267,121 @@ test "it can't favor a proposal that the chair has a conflict with" {
   expect count.run(biased).removed_preferences == 0
 }
 
-test "a proposal that the chair has a conflict with counts as left out, even if it's listed first" {
-  election = election_of(1, ["A", "B"], ["1 B", "1 A"], conflicts: [("r1", "A")])
-  expect count.run(casting(election, "A B", chair: "r1")).nominees == [1]
+test "the chair stands aside from a tie with a proposal that they have a conflict with" {
+  election = election_of(1, ["A Law", "B Law"], ["1 A", "1 B"], conflicts: [("Ann", "A")])
+  expect report_of(casting(election, each("A B", "B A", "B"))) == `
+    Nominees: 1 for 1 place
+      A    Law
+
+    Ballots cast: 2
+    Conflicts of interest declared: 1
+    Quota to exceed: 1
+
+    Stage 1. First preferences.
+      A  1.000
+      B  1.000
+      Active 2 + retained 0 + exhausted 0 = 2
+
+    Stage 2. B is eliminated.
+      Its tie with A was settled by the order of the list of proposals.
+      A  1.000
+      B  0.000  was 1.000  out
+      Active 1 + retained 0 + exhausted 1 = 2
+
+    Stage 3. A is nominated, as there's a place for every proposal that's left.
+      No votes move.
+      Active 0 + retained 1 + exhausted 1 = 2
+
+    `
+}
+
+test "the chair can't win the place for a conflict by ranking a third proposal" {
+  ballots = ["1 A C", "1 B A", "1 C B"]
+  election = election_of(1, ["A Law", "B Law", "C Law"], ballots, conflicts: [("Ann", "A")])
+  expect report_of(casting(election, "C")) == `
+    Nominees: 1 for 1 place
+      B    Law
+
+    Ballots cast: 3
+    Conflicts of interest declared: 1
+    Quota to exceed: 1 1/2
+
+    Stage 1. First preferences.
+      A  1.000
+      B  1.000
+      C  1.000
+      Active 3 + retained 0 + exhausted 0 = 3
+
+    Stage 2. C is eliminated.
+      Its tie with A, B was settled by the order of the list of proposals.
+      A  1.000
+      B  2.000  was 1.000
+      C  0.000  was 1.000  out
+      Active 3 + retained 0 + exhausted 0 = 3
+
+    Stage 3. B exceeds the quota and is nominated, passing on 1/4 of its votes.
+      A  1.250  was 1.000             exactly 1 1/4
+      B  1.500  was 2.000  nominated  exactly 1 1/2
+      Active 1 1/4 + retained 1 1/2 + exhausted 1/4 = 3
+
+    `
+}
+
+test "the casting vote settles what's left of a tie once the chair's conflict is out" {
+  ballots = ["1 A", "1 B", "1 C"]
+  election = election_of(1, ["B Law", "C Law", "A Law"], ballots, conflicts: [("Ann", "A")])
+  expect report_of(casting(election, "C B")) == `
+    Nominees: 1 for 1 place
+      C    Law
+
+    Ballots cast: 3
+    Conflicts of interest declared: 1
+    Quota to exceed: 1 1/2
+
+    Stage 1. First preferences.
+      B  1.000
+      C  1.000
+      A  1.000
+      Active 3 + retained 0 + exhausted 0 = 3
+
+    Stage 2. A is eliminated.
+      Its tie with B, C was settled by the order of the list of proposals.
+      B  1.000
+      C  1.000
+      A  0.000  was 1.000  out
+      Active 2 + retained 0 + exhausted 1 = 3
+
+    Stage 3. B is eliminated.
+      Its tie with C was settled by the chair's casting vote.
+      B  0.000  was 1.000  out
+      C  1.000
+      Active 1 + retained 0 + exhausted 2 = 3
+
+    Stage 4. C is nominated, as there's a place for every proposal that's left.
+      No votes move.
+      Active 0 + retained 1 + exhausted 2 = 3
+
+    `
+}
+
+test "it also settles what's left once the chair's conflict is nominated" {
+  election = election_of(3, ["A", "B", "C"], ["2 A", "2 B", "2 C"], conflicts: [("Ann", "A")])
+  expect count.run(casting(election, "C B")).nominees == [0, 2, 1]
+}
+
+test "a protected proposal is part of the tie, so the chair stands aside for it too" {
+  election = election_of(
+    2,
+    ["B Law", "C Law", "A Art"],
+    ["1 A", "1 B", "1 C"],
+    conflicts: [("Ann", "A")],
+    reserved: [("Art", 1)],
+  )
+  expect report_of(casting(election, "C B")).contains(`
+    Stage 2. C is eliminated.
+      A is protected: eliminating it would leave a reserved place unfilled.
+      Its tie with B was settled by the order of the list of proposals.
+    `)
 }
 
 // The tests below judge only the result, so they'd catch a rule that the model has wrong too.
