@@ -1,8 +1,8 @@
 // Whole elections in which the chair has a casting vote.
 import random
-import ./count
-import ./election { Ballot, Conflict, Election, Name }
-import ./model { chaired_election, chairs_choices, usable_rankings }
+import ./count { Event, Stage }
+import ./election { Ballot, Conflict, Election, Name, Position }
+import ./model { chaired_election, chairs_choices, chairs_conflicts, usable_rankings }
 import ./report
 import ./samples { election_of }
 
@@ -418,11 +418,77 @@ test "the first decision that it changes is between proposals that the ballots c
   expect changed_counts >= 100
 }
 
-fn ranks_of(election: Election, proposal: Int) -> List<Int> {
+fn ranks_of(election: Election, proposal: Int, withdrawn: [Int] = []) -> List<Int> {
   usable_rankings(election)
-    .filter_map(ranking => ranking.find(proposal))
+    .filter_map(ranking => ranking.filter(it => not withdrawn.has(it)).find(proposal))
     .map(it => Int(it))
     .sorted()
+}
+
+test "the list orders every tie that has a conflict of the chair's, in every count" {
+  var ties_seen = 0
+  for seed in 24_000..25_000 {
+    election = chaired_election(seed)
+    for stages in counts_of(election) {
+      for at in 1..stages.size {
+        for conflict in chairs_conflicts(election) {
+          tie = tie_of(election, stages[..at], conflict)
+          if tie.size < 2 or not tie.has(conflict) { continue }
+          expect_list_order(stages[at].event, tie)
+          ties_seen += 1
+        }
+      }
+    }
+  }
+
+  expect ties_seen >= 1000
+}
+
+// The stages of the first count, and of each recount.
+fn counts_of(election: Election) -> List<List<Stage>> {
+  outcome = count.run(election)
+  var counts: List<List<Stage>> = [outcome.stages]
+  for each in outcome.withdrawals {
+    if each.effect is :replaced(recount) { counts.push(recount.stages) }
+  }
+
+  counts
+}
+
+// The proposals that are continuing after these stages, and that the ballots can't separate from
+// this one, in the order of the list.
+fn tie_of(election: Election, stages: [Stage], proposal: Int) -> List<Int> {
+  all = List<Int>.filled_by(election.proposals.size, it => it)
+  withdrawn = all.filter(it => stages[0].standings[it] is :out)
+  all.filter(
+    it => stages[stages.size - 1].standings[it] is :continuing
+      and stages.all(stage => stage.tally.held[it] == stage.tally.held[proposal])
+      and ranks_of(election, it, withdrawn) == ranks_of(election, proposal, withdrawn)
+  )
+}
+
+// Whatever the event does with members of the tie follows the list, and isn't put down to the
+// chair.
+fn expect_list_order(event: Event, tie: [Int]) {
+  match event {
+    :first_preferences => {}
+    :capped(capped) => expect members(capped.map(it => it.proposal), tie).is_sorted()
+    :blocked(blocked) => expect members(blocked.map(it => it.proposal), tie).is_sorted()
+    :unopposed(winner) => expect winner == tie[0] or not tie.has(winner)
+    :exceeded_quota(winner, _) => expect winner.proposal == tie[0] or not tie.has(winner.proposal)
+    :eliminated(loser, protected) => {
+      weakest = members(protected.map(it => it.proposal) + [loser.proposal], tie)
+      expect weakest == tie.last_items(weakest.size).reversed()
+    }
+  }
+
+  if event is :exceeded_quota(choice, _) | :eliminated(choice, _) and tie.has(choice.proposal) {
+    expect not choice.ties.any(it => it.settled_by is :casting_vote)
+  }
+}
+
+fn members(proposals: [Position], tie: [Int]) -> List<Int> {
+  proposals.map(it => Int(it)).filter(it => tie.has(it))
 }
 
 test "it gives the nominees and alternates that listing the chair's choices first would" {

@@ -265,6 +265,17 @@ pub fn chairs_choices(election: Election) -> List<Int> {
   usable_rankings(Election { ..election, ballots: [vote] })[0]
 }
 
+// The proposals that the chair has a conflict with, whether or not the casting vote ranks them.
+pub fn chairs_conflicts(election: Election) -> List<Int> {
+  vote = election.casting_vote else return []
+  List<Int>
+    .filled_by(election.proposals.size, at => at)
+    .filter(at => election.conflicts.has(Conflict {
+      reviewer: vote.reviewer,
+      proposal: election.proposals[at].id,
+    }))
+}
+
 // What the model did to reach a stage, and what it had to choose from.
 pub data Step {
   action: Action,
@@ -277,6 +288,7 @@ pub type Action = capped(List<Int>) | hopeless(List<Int>) | won(Int) | lost(Int)
 pub data Model {
   rankings: List<List<Int>>,
   chairs_choices: List<Int>,
+  chairs_conflicts: List<Int>,
   weights: List<Ratio>,
   standings: List<Standing>,
   kept: List<Ratio>,
@@ -309,7 +321,8 @@ fn Model.add_stage(edit self) {
   @sheet.push(votes)
 }
 
-fn Model.is_stronger(self, a: Int, b: Int) -> Bool {
+// Whether the ballots put `a` above `b`, or none if they can't separate the two.
+fn Model.ballots_favor(self, a: Int, b: Int) -> Bool? {
   for votes in reverse @sheet {
     if votes[a] != votes[b] { return votes[a].is_above(votes[b]) }
   }
@@ -319,6 +332,14 @@ fn Model.is_stronger(self, a: Int, b: Int) -> Bool {
     if lead != 0 { return lead > 0 }
   }
 
+  none
+}
+
+fn Model.is_stronger(self, a: Int, b: Int) -> Bool {
+  if @ballots_favor(a, b) is some(verdict) { return verdict }
+
+  tie = @with_standing(:continuing).filter(it => @ballots_favor(a, it) is none)
+  if tie.any(it => @chairs_conflicts.has(it)) { return a < b }
   if @chairs_choices.first_where(it => it == a or it == b) is some(first) { return first == a }
   a < b
 }
@@ -358,6 +379,7 @@ pub fn model_count(election: Election, withdrawn: [Int] = [], keeping: [Int] = [
     weights: List.filled(rankings.size, ratio(1)),
     rankings,
     chairs_choices: chairs_choices(election),
+    chairs_conflicts: chairs_conflicts(election),
     standings: List.filled(election.proposals.size, Standing.continuing),
     kept: List.filled(election.proposals.size, ratio(0)),
     allowed,

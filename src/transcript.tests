@@ -314,8 +314,21 @@ fn tie_lines(model: Model, at: Int, chosen: Int, candidates: [Int]) -> List<Text
 
   ranks = ranks_given(model, chosen)
   lines += settle(edit level, "later preferences", it => ranks_given(model, it) != ranks)
-  named = model.chairs_choices
-  lines += settle(edit level, "the chair's casting vote", it => named.has(it) or named.has(chosen))
+
+  // The whole tie has any protected proposals too, though they aren't candidates.
+  tie = model.steps[at].continuing.filter(
+    it => model.sheet[..=at].all(votes => votes[it] == votes[chosen])
+      and ranks_given(model, it) == ranks
+  )
+  if not tie.any(it => model.chairs_conflicts.has(it)) {
+    named = model.chairs_choices
+    lines += settle(
+      edit level,
+      "the chair's casting vote",
+      it => named.has(it) or named.has(chosen),
+    )
+  }
+
   lines + settle(edit level, "the order of the list of proposals", _ => true)
 }
 
