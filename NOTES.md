@@ -1,16 +1,13 @@
 # Notes
 
 ## Open questions about the spec
-- What if the casting vote ranks a proposal that the chair has a conflict with? The ticket makes any
-  proposal that it ranks the stronger, but that would break rules 2 and 7. So the preference is
-  removed, as on a ballot, and the proposal counts as left out. It then loses a tie to any that the
-  chair does rank, even one that's listed after it. Should the chair stand aside from such a tie?
+None.
 
 ## Rules that must always hold
 1. No vote is lost or made up. At every stage of every count, the active, retained and exhausted
    votes equal the ballots cast, in exact fractions.
 2. No reviewer's vote, nor any part of it, ever reaches a proposal that they have a conflict with.
-   Nor does the casting vote ever settle a tie in favor of one that the chair has a conflict with.
+   Nor does the casting vote ever settle a tie that includes one that the chair has a conflict with.
 3. No department or career stage gets more nominees than its cap, and the funder never gets more
    nominees than it has places. That holds in every recount, and for the final list.
 4. A reserved place is filled whenever the proposals and the limits allow it without unseating a
@@ -36,8 +33,10 @@
 - A reserved place that can't be filled is reported, and goes to open competition.
 - Filling every place outranks the committee's favorite. A proposal whose nomination would leave a
   place empty is excluded, however many votes it has.
-- A tie that the ballots can't settle goes to the casting vote, in every count. Between proposals
-  that it leaves out, the one that's listed first is the stronger.
+- A tie that the ballots can't settle goes to the casting vote, in every count, unless the chair
+  stands aside. Between proposals that it leaves out, the one that's listed first is the stronger.
+- A proposal that a stage excludes is still part of its tie at that stage. So if the chair has a
+  conflict with it, the list orders that tie among the proposals that are excluded together.
 - The rivals in a line about a tie are in the order of the list, whatever the casting vote says.
 - The casting vote is checked after the withdrawals, and before looking for a usable preference: its
   reviewer first, and then its ranking in order. Ranking a proposal twice is refused, even if it has

@@ -125,7 +125,7 @@ An election may have one casting vote, written like a ballot:
 "casting_vote": {"reviewer": "Ann", "ranking": ["C", "B"]}
 ```
 
-It settles just the ties that would otherwise go to the order of the list, in the first count, in
+It settles only ties that would otherwise go to the order of the list, in the first count, in
 recounts and for alternates. The proposal that it ranks higher is the stronger, and one that it
 ranks is stronger than one that it leaves out. Between two that it leaves out, the list decides.
 Proposals that the report lists by strength follow this order too. The reason doesn't name the
@@ -138,8 +138,11 @@ It isn't a ballot. It counts for nothing in the ballots cast, the quota, later p
 ballot too, which needn't agree. The ranking may be empty, and may name withdrawn proposals. An
 undeclared name is refused, and so is a proposal that's ranked twice.
 
-**The chair's conflicts of interest apply to it.** A proposal that the chair has a conflict with
-counts as left out, so it loses such a tie to any other that the chair ranks.
+**The chair stands aside from any tie that includes a proposal they have a conflict with,** whether
+or not they ranked it. At each stage, a tie is all the continuing proposals, protected or not, that
+the votes, earlier stages and later preferences can't separate. The list then orders that whole tie,
+and is given as the reason. Other ties still go to the casting vote, and so does what's left of this
+one once its conflicted proposals are nominated or out.
 
 ## The library
 
@@ -209,11 +212,13 @@ Also proved:
 - Removing conflicts drops just the conflicted preferences, and keeps the rest in order. The
   rankings that it leaves are the same whether or not a conflict was ranked, and wherever it was.
   That the whole report is then the same is only tested.
-- Removing the chair's conflicts from the casting vote drops just those, and keeps the order.
-  That ties are then settled by what's left, and so never in favor of a conflict, is only tested.
+- Every conflict of the chair's is found, and no other. Removing them from the casting vote drops
+  just those, and keeps the order.
 - Proposals are sorted by votes, earlier stages, later preferences, the casting vote and the list,
-  and none of those overrules one before it. Only the sorting is proved. That the count gives it the
-  right figures, follows its answer and reports the right reason is only tested.
+  and none of those overrules one before it. A tie with a continuing conflict of the chair's is
+  sorted by the list alone, and the casting vote is never its reason. Only the sorting is proved.
+  That the count gives it the right figures and conflicts, follows its answer and reports the right
+  reason is only tested.
 - An election is refused if a name is undeclared or declared twice, a proposal lacks the career
   stage that it needs, a reviewer has two ballots, a ballot or the casting vote ranks a proposal
   twice, a proposal withdraws twice, or no ballot has a usable preference for a proposal that's in
@@ -242,8 +247,9 @@ Only tested:
   exactly who comes in if that nominee withdraws next, each in about 1,000 elections.
 - That withdrawing before the count is the same as being edited out, in 600 elections.
 - That the casting vote settles the right ties, in recounts too. For 1,000 elections each, the whole
-  report is the model's, the nominees and alternates are those that listing the chair's choices
-  first would give, and the first decision that it changes is one that the ballots leave open.
+  report is the model's, the list orders every tie that has a conflict of the chair's, and the first
+  decision that the casting vote changes is one that the ballots leave open. With no such conflict,
+  the nominees and alternates are those that listing the chair's choices first would give.
 - That an empty casting vote changes nothing, and that the report is the same whether or not the
   chair ranks a conflict, each in 500 elections.
 - That an election which isn't refused is counted to the end, without a crash or a hang.

@@ -115,6 +115,23 @@ pub fn casting_ranking(election: Election) -> Ranking {
     .map(id => election.position_of(id))
 }
 
+// Returns the proposals that the chair of a validated election has a conflict with, whether or not
+// the casting vote ranks them.
+pub fn chairs_conflicts(election: Election) -> List<Position> {
+  claim if election.is_sound() {
+    every proposal in 0..election.proposals.size {
+      result.has(proposal)
+        == (election.casting_vote is some(cast)
+          and not is_free_of_conflict(election, cast, proposal))
+    }
+  }
+
+  vote = election.casting_vote else return []
+  election.conflicts
+    .filter(conflict => conflict.reviewer == vote.reviewer)
+    .map(conflict => election.position_of(conflict.proposal))
+}
+
 // Strikes these proposals out of every ranking, so that later preferences move up.
 pub fn without_withdrawn(rankings: [Ranking], withdrawn: [Position]) -> List<Ranking> {
   claim result.count(ranking => ranking.size > 0)

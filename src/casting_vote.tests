@@ -491,8 +491,11 @@ fn members(proposals: [Position], tie: [Int]) -> List<Int> {
   proposals.map(it => Int(it)).filter(it => tie.has(it))
 }
 
-test "it gives the nominees and alternates that listing the chair's choices first would" {
-  election = chaired_election(each(22_500..23_500))
+test "with no conflict in the count, it gives what listing the chair's choices first would" {
+  var election = chaired_election(each(22_500..23_500))
+  chair = election.casting_vote?.reviewer
+  withdrawn = election.withdrawn_before_count
+  election.conflicts.retain(it => chair != it.reviewer or withdrawn.has(it.proposal))
   chosen = chairs_choices(election).map(at => election.proposals[at])
   var relisted = without_casting_vote(election)
   relisted.proposals = chosen + election.proposals.filter(it => not chosen.has(it))

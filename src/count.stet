@@ -210,7 +210,12 @@ pub fn count_votes(
   // Later preferences have to move up, since they settle ties.
   remaining = ballots.without_withdrawn(rankings, withdrawn)
   usable_ballots = remaining.count(ranking => not ranking.is_empty())
-  var order = Order(remaining, ballots.casting_ranking(election), election.proposals.size)
+  var order = Order(
+    remaining,
+    ballots.casting_ranking(election),
+    ballots.chairs_conflicts(election),
+    election.proposals.size,
+  )
   lookahead = Lookahead(election, with_standing(ledger.standings, keeping, :nominated))
   places = lookahead.places
   prove keeping.size <= places <= election.places
@@ -268,7 +273,7 @@ pub fn count_votes(
         + if event.nominee() is some(nominee) { [nominee] } else { [] }
 
     stage = Stage { event, standings: copy ledger.standings, tally: ledger.tally() }
-    order.add_stage(stage.tally.held)
+    order.add_stage(stage.tally.held, stage.standings)
     stages.push(stage)
     if nominees.size == places { break }
 

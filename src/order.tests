@@ -1,6 +1,9 @@
 fn order_after(rankings: [Ranking], stages: [[u64; 3]], casting_vote: [Position] = []) -> Order {
-  var order = Order(rankings, casting_vote, 3)
-  for stage in stages { order.add_stage(stage.map(votes => Nat.from_u64(votes))) }
+  var order = Order(rankings, casting_vote, [], 3)
+  for stage in stages {
+    order.add_stage(stage.map(votes => Nat.from_u64(votes)), [Standing.continuing; 3])
+  }
+
   order
 }
 

@@ -70,10 +70,13 @@ staying=$(awk -v other="$other" '$1 != "P200" && $1 != other { print $1 }' nomin
 grep -q '^Unfilled: 2 of 2 .* It has 0 proposals.$' report || fail "P200 was still counted"
 
 # With P1 early-career too, two proposals that no ballot counts for tie for one reserved place. The
-# chair ranks P1 first, but has a conflict with it.
-vote='"casting_vote": {"reviewer": "R0", "ranking": ["P1", "P200"]}'
+# chair prefers P200, but R0 has a conflict with P1, and so has no say as the chair.
+vote='"casting_vote": {"reviewer": "R0", "ranking": ["P200", "P1"]}'
 sed 's/"reserved": 2/"reserved": 1/; s/"career_stage": "senior"/"career_stage": "early"/' large.json > tied.json
 "$PROGRAM" tied.json > report
 grep -q '^Unranked: P1 ' report || fail "the list didn't settle the tie"
 sed "s/^{/{$vote, /" tied.json | "$PROGRAM" - > report
+grep -q '^Unranked: P1 ' report || fail "the chair didn't stand aside"
+vote='"casting_vote": {"reviewer": "Ann", "ranking": ["P200", "P1"]}'
+sed "s/^{/{$vote, /; s/\"reviewers\": \[/&\"Ann\", /" tied.json | "$PROGRAM" - > report
 grep -q '^Unranked: P200 ' report || fail "the casting vote didn't settle the tie"
