@@ -99,6 +99,12 @@ test "a proposal can't dodge a limit" {
   expect refusal_after(`"id": "B"`, `"id": "A"`) == `the proposal "A" is declared twice`
 }
 
+test "a second spelling of a department can't dodge its cap" {
+  (first, second) = each(("Tıp", "TIP"), ("Law\u{7f}", "Law"))
+  election = sample_declaring(:department, [first, second])
+  expect election.validate() fails :declared_twice(:department, _)
+}
+
 test "a reviewer has one ballot, which ranks known proposals once each" {
   expect refusal_after(`"Bo", "ranking"`, `"Ann", "ranking"`) == `"Ann" has more than one ballot`
   expect refusal_after(`["A", "B"]`, `["B", "B"]`) == `"Ann" ranks "B" more than once`

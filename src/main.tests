@@ -85,6 +85,23 @@ test "a faulty casting vote ends with 1" with scenarios {
   })
 }
 
+test "a second spelling of a name ends with 1" with scenarios {
+  (first, second) = each(("Yılmaz", "YILMAZ"), ("İpek", "ipek"), ("Ann\u{7f}", "Ann"))
+  input = election_json
+    .replace(`["Ann"]`, "[\"{first}\", \"{second}\"]")
+    .replace(
+      `"conflicts": []`,
+      "\"conflicts\": [\{\"reviewer\": \"{first}\", \"proposal\": \"A\"}]",
+    )
+    .replace(`"Ann", "ranking"`, "\"{second}\", \"ranking\"")
+  with_tool(() => {
+    expect run_command("-", input: input) == CommandResult {
+      exit_code: 1,
+      stderr: "nominate: the reviewer \"{second}\" is declared twice\n",
+    }
+  })
+}
+
 test "a missing file or a wrong command line ends with 2" with scenarios {
   with_tool(() => {
     expect run_command("x")
