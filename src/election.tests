@@ -1,3 +1,5 @@
+import random
+
 const sample = `
   {
     "places": 1,
@@ -80,9 +82,87 @@ test "names that differ only in spacing or in invisible characters are one name"
   expect sample_declaring(subject, ["José Lee", twin]).validate() fails :declared_twice(_, _)
 }
 
+// The characters of each of these count as one.
+const interchangeable: List<Text> = ["Iiİı"]
+
+fn all_characters() -> List<Char> {
+  List<u32>.filled_by(0x110000, code => u32(code)).filter_map(code => Char.of(code))
+}
+
+test "every character looks like its own capital and small forms" {
+  for c in all_characters() {
+    letter = "{c}"
+    for other in [unicode.upper(letter), unicode.lower(letter)] {
+      if other != letter { expect appearance(other) == appearance(letter) }
+    }
+  }
+}
+
+test "just the interchangeable characters pass for each other, and just the invisible for none" {
+  by_appearance = all_characters().group_by(c => appearance("a{c}b"))
+  for same in interchangeable {
+    expect by_appearance.get(appearance("a{same.char_list()[0]}b")) == same.char_list()
+  }
+
+  expect by_appearance.get(appearance("ab")) == all_characters().filter(
+    c => unicode.is_default_ignorable(c) or (unicode.category(c) is :control and not c.is_space())
+  )
+}
+
+// Makes one change that leaves it the same name.
+fn retyped(name: Str, edit rng: random.Rng) -> Text {
+  var chars = name.char_list()
+  at = rng.below(chars.size)
+  match rng.below(8) {
+    0 => return if rng.chance(0.5) { unicode.upper(name) } else { unicode.lower(name) }
+    1 => return if rng.chance(0.5) { unicode.nfc(name) } else { unicode.nfd(name) }
+    2 => chars.insert(at, any_of("\0\u{1f}\u{7f}\u{9d}\u{ad}\u{34f}\u{200e}\u{feff}", edit rng))
+    3 => chars.insert(
+      chars[at..].find_where(c => c.is_space()).map(it => at + it) else chars.size,
+      any_of(" \t\n\u{85}\u{a0}\u{2003}", edit rng),
+    )
+    else => for same in interchangeable {
+      if same.char_list().has(chars[at]) { chars[at] = any_of(same, edit rng) }
+    }
+  }
+
+  Text.from_chars(chars)
+}
+
+fn any_of(characters: Str, edit rng: random.Rng) -> Char {
+  characters.char_list()[rng.below(characters.char_count())]
+}
+
+test "a name is still the same one after any mix of those changes" {
+  var rng = random.new(each(0..500))
+  name: Name = each("Işık İpek", "Lí Thị Į́", "Weiß ﬁ")
+  var twin: Text = name
+  for _ in 0..=rng.below(40) { twin = retyped(twin, edit rng) }
+
+  election = sample_declaring(Subject.all[rng.below(Subject.all.size)], [name, twin])
+  expect election.validate() fails :declared_twice(_, _)
+}
+
 test "names that a reader can tell apart are different names" {
   names: List<Name> = [
-    "José Lee", "Jose Lee", "JoséLee", "Jo séLee", "José-Lee", "P2", "P²", "李明", "李朋",
+    "José Lee",
+    "Jose Lee",
+    "JoséLee",
+    "Jo séLee",
+    "José-Lee",
+    "P2",
+    "P²",
+    "李明",
+    "李朋",
+    "Li",
+    "Lí",
+    "Lï",
+    "Lị",
+    "Lí\u{307}",
+    "Liz",
+    "Liż",
+    "Li \u{307}",
+    "Ll",
   ]
   sample_declaring(each(Subject.all), names).validate()
 }
