@@ -24,6 +24,8 @@ None.
 10. An alternate is exactly who gets the place if that nominee withdraws next.
 11. The casting vote never overrules the votes, an earlier stage or later preferences.
 12. An empty casting vote gives the same answers as none: the list settles the last ties.
+13. Two names of one kind are never both accepted if they differ only in case, spacing, invisible
+    characters, how an accent is encoded or their kind of i, in any mix.
 
 ## Other rules that a user would notice
 - One quota covers open and reserved places alike, even where a cap or a reserved place then lets a
@@ -59,6 +61,8 @@ None.
 - A protected proposal keeps its votes, and has no place until it's nominated like any other.
 - When several proposals are tied, the report gives each rival with the rule that separated it from
   the chosen one. A rival that would have lost the tie, but is needed, is shown as protected.
+- İ may be typed as an I and a separate dot above, so that dot never makes a different name of any
+  kind of i. Other accents on an i still do, and so does a dot above any other letter.
 - A conflict only stops that reviewer's vote. Their later preferences move up.
 - A reviewer needn't vote, and a ballot may be empty. It can't rank two proposals equally. Ranking
   one twice is refused, even if the reviewer has a conflict with it.

@@ -46,8 +46,10 @@ Any department or career stage may have a `cap`, `reserved` places or both. Titl
 so are career stages, but if any is declared then every proposal needs one. Each name has to be
 declared and spelled the same throughout, and unknown fields are refused, so a typo can't hide a
 conflict or dodge a cap unless it's declared too. Even then it's refused if it differs from another
-name only in case, in invisible characters, or in the kind or amount of space around its words. List
-the proposals in an order drawn by lot, since it settles the last ties.
+name only in case, in invisible characters, or in the kind or amount of space around its words. For
+that, I, i, İ and ı are one letter, and a control character that isn't spacing is invisible.
+
+List the proposals in an order drawn by lot, since it settles the last ties.
 
 ## The count
 
