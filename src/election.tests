@@ -180,7 +180,7 @@ test "a proposal can't dodge a limit" {
 }
 
 test "a second spelling of a department can't dodge its cap" {
-  (first, second) = each(("Tıp", "TIP"), ("Law\u{7f}", "Law"))
+  (first, second) = each(("Tıp", "TIP"), ("Law\u{7f}", "Law"), ("Bio-Law", "Bio\u{2013}Law"))
   election = sample_declaring(:department, [first, second])
   expect election.validate() fails :declared_twice(:department, _)
 }

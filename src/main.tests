@@ -86,7 +86,13 @@ test "a faulty casting vote ends with 1" with scenarios {
 }
 
 test "a second spelling of a name ends with 1" with scenarios {
-  (first, second) = each(("Yılmaz", "YILMAZ"), ("İpek", "ipek"), ("Ann\u{7f}", "Ann"))
+  (first, second) = each(
+    ("Yılmaz", "YILMAZ"),
+    ("İpek", "ipek"),
+    ("Ann\u{7f}", "Ann"),
+    ("O'Neil", "O’Neil"),
+    ("O’Neil\u{2011}Lee", "O'Neil-Lee"),
+  )
   input = election_json
     .replace(`["Ann"]`, "[\"{first}\", \"{second}\"]")
     .replace(
