@@ -83,7 +83,11 @@ test "names that differ only in spacing or in invisible characters are one name"
 }
 
 // The characters of each of these count as one.
-const interchangeable: List<Text> = ["Iiİı"]
+const interchangeable: List<Text> = [
+  "Iiİı",
+  "'\u{2bc}\u{2018}\u{2019}",
+  "-\u{2010}\u{2011}\u{2012}\u{2013}\u{2014}\u{2015}\u{2212}",
+]
 
 fn all_characters() -> List<Char> {
   List<u32>.filled_by(0x110000, code => u32(code)).filter_map(code => Char.of(code))
@@ -135,7 +139,7 @@ fn any_of(characters: Str, edit rng: random.Rng) -> Char {
 
 test "a name is still the same one after any mix of those changes" {
   var rng = random.new(each(0..500))
-  name: Name = each("Işık İpek", "Lí Thị Į́", "Weiß ﬁ")
+  name: Name = each("Işık İpek", "Lí Thị Į́", "Weiß ﬁ", "O'Neil-Li", "ŉ d’İ–ı")
   var twin: Text = name
   for _ in 0..=rng.below(40) { twin = retyped(twin, edit rng) }
 
@@ -163,8 +167,21 @@ test "names that a reader can tell apart are different names" {
     "Liż",
     "Li \u{307}",
     "Ll",
+    "O'Neil",
+    "ONeil",
+    "O Neil",
+    "O-Neil",
+    "O--Neil",
+    "O`Neil",
   ]
   sample_declaring(each(Subject.all), names).validate()
+}
+
+test "a reference is spelled exactly as it was declared, even if it looks the same" {
+  (declared, written) = each(("O'Neil", "O’Neil"), ("Al-Li", "Al\u{2010}Li"), ("Yılmaz", "Yilmaz"))
+  var election = sample_declaring(:reviewer, [declared])
+  election.ballots[0].reviewer = written
+  expect election.validate() fails :undeclared(:reviewer, _, _)
 }
 
 test "a proposal can't dodge a limit" {
