@@ -25,7 +25,7 @@ None.
 11. The casting vote never overrules the votes, an earlier stage or later preferences.
 12. An empty casting vote gives the same answers as none: the list settles the last ties.
 13. Two names of one kind are never both accepted if they differ only in case, spacing, invisible
-    characters, how an accent is encoded or their kind of i, in any mix.
+    characters, how an accent is encoded or their kind of i, apostrophe or hyphen, in any mix.
 
 ## Other rules that a user would notice
 - One quota covers open and reserved places alike, even where a cap or a reserved place then lets a

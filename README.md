@@ -47,7 +47,10 @@ so are career stages, but if any is declared then every proposal needs one. Each
 declared and spelled the same throughout, and unknown fields are refused, so a typo can't hide a
 conflict or dodge a cap unless it's declared too. Even then it's refused if it differs from another
 name only in case, in invisible characters, or in the kind or amount of space around its words. For
-that, I, i, İ and ı are one letter, and a control character that isn't spacing is invisible.
+that, I, i, İ and ı are one letter, and a control character that isn't spacing is invisible. The
+apostrophes U+0027, U+2018, U+2019 and U+02BC are one character, and so are the hyphens U+002D,
+U+2010 to U+2015 and U+2212. Accents count, so "José" and "Jose" differ. **Other look-alikes, such
+as letters of different alphabets, aren't caught.**
 
 List the proposals in an order drawn by lot, since it settles the last ties.
 
@@ -262,6 +265,7 @@ Only tested:
   elections and 600 of nineteen proposals, and in 200 more with withdrawals and alternates.
 - The numbers of conflicts declared and of preferences removed.
 - That the report doesn't depend on who cast which ballot, and that no name can add a line to it.
-- Which names look so alike that they count as one name declared twice.
+- Which names look so alike that they count as one name declared twice. Every character is tried,
+  and so are 2,500 names that are retyped with a mix of changes.
 - Reading the JSON, the reason that's given for a refusal, and the command's exit codes.
 - That another program can add the library and count with it.

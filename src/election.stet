@@ -106,8 +106,9 @@ pub fn Election.from_json(source: [u8]) -> Election fails json.Error {
   json.decode_strict<Election>(source)
 }
 
-// Names that differ only in case, in spacing or in invisible characters have the same appearance.
-// Nobody who checks an election by eye could be relied on to tell them apart.
+// Names have the same appearance if they differ only in case, in spacing, in invisible characters
+// or in their kind of i, apostrophe or hyphen. Nobody who checks an election by eye could be relied
+// on to tell them apart.
 fn appearance(name: Str) -> Text {
   visible = Text.from_chars(name.char_list().filter(c => not is_invisible(c)))
 
@@ -121,7 +122,12 @@ fn is_invisible(c: Char) -> Bool {
 }
 
 fn plain_form(c: Char) -> Char {
-  if c == 'ı' { 'i' } else { c }
+  match c {
+    'ı' => 'i'
+    '\u{2bc}' | '\u{2018}' | '\u{2019}' => '\''
+    '\u{2010}'..='\u{2015}' | '\u{2212}' => '-'
+    else => c
+  }
 }
 
 const dot_above: Char = '\u{307}'
