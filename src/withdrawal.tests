@@ -161,6 +161,7 @@ test "a replacement can withdraw too, and a recount goes ahead with no preferenc
     Unranked: C is nominated, though no ballot has a usable preference for it.
     Withdrawn: A, replaced by B.
     Withdrawn: B, replaced by C.
+    Withdrawals after the count took effect in the order shown. Another order may give other nominees.
 
     Ballots cast: 3
     Conflicts of interest declared: 0
@@ -286,6 +287,7 @@ test "a recount strikes out every proposal that has withdrawn so far" {
     Withdrawn: E, before the count.
     Withdrawn: F, not a nominee.
     Withdrawn: B, replaced by D.
+    Withdrawals after the count took effect in the order shown. Another order may give other nominees.
     If A withdraws: replaced by C.
     If D withdraws: replaced by G.
 
@@ -472,6 +474,81 @@ test "a kept place can cost a bloc the share that a fresh count would give it" {
   election = election_of(2, ["A", "B", "C", "D"], ["4 A C", "4 A D", "3 B"])
   expect count.run(withdrawing(election, before: ["A"])).nominees == [2, 3]
   expect count.run(withdrawing(election, after: ["A"])).nominees == [1, 2]
+}
+
+test "the report says that the order of withdrawals may matter, even if only one was a nominee" {
+  ballots = ["1 A C", "1 B C", "1 B D", "1 D C"]
+  election = election_of(1, ["A Law", "B Law", "C Law", "D Law"], ballots)
+  expect report_with_alternates(withdrawing(election, after: ["A", "B"])) == `
+    Nominees: 1 for 1 place
+      C    Law
+    Withdrawn: A, not a nominee.
+    Withdrawn: B, replaced by C.
+    Withdrawals after the count took effect in the order shown. Another order may give other nominees.
+    If C withdraws: replaced by D.
+
+    Ballots cast: 4
+    Conflicts of interest declared: 0
+    Quota to exceed: 2
+
+    Stage 1. First preferences.
+      A  1.000
+      B  2.000
+      C  0.000
+      D  1.000
+      Active 4 + retained 0 + exhausted 0 = 4
+
+    Stage 2. C is eliminated.
+      No votes move.
+      Active 4 + retained 0 + exhausted 0 = 4
+
+    Stage 3. A is eliminated.
+      Its tie with D was settled by later preferences.
+      A  0.000  was 1.000  out
+      B  2.000
+      D  1.000
+      Active 3 + retained 0 + exhausted 1 = 4
+
+    Stage 4. D is eliminated.
+      B  2.000
+      D  0.000  was 1.000  out
+      Active 2 + retained 0 + exhausted 2 = 4
+
+    Stage 5. B is nominated, as there's a place for every proposal that's left.
+      No votes move.
+      Active 0 + retained 2 + exhausted 2 = 4
+
+    Recount after B withdrew
+    Keeping their places: none
+    Quota to exceed: 2
+
+    Stage 1. First preferences.
+      C  2.000
+      D  2.000
+      Active 4 + retained 0 + exhausted 0 = 4
+
+    Stage 2. D is eliminated.
+      Its tie with C was settled by later preferences.
+      C  3.000  was 2.000
+      D  0.000  was 2.000  out
+      Active 3 + retained 0 + exhausted 1 = 4
+
+    Stage 3. C exceeds the quota and is nominated, passing on 1/3 of its votes.
+      C  2.000  was 3.000  nominated
+      Active 0 + retained 2 + exhausted 2 = 4
+
+    `
+}
+
+const example: [u8] = embed "../examples/nineteen-teams.json"
+const order_notice = "Withdrawals after the count took effect in the order shown. Another order may give other nominees."
+
+test "the order picks the example's replacements, and the report says that it may" {
+  (first, second, for_first, for_second) =
+    each(("P11", "P17", "P07", "P12"), ("P17", "P11", "P08", "P13"))
+  expect report_of(withdrawing(Election.from_json(example), after: [first, second])).contains(
+    "Withdrawn: {first}, replaced by {for_first}.\nWithdrawn: {second}, replaced by {for_second}.\n{order_notice}\n\n"
+  )
 }
 
 // The tests below judge only the result, so they'd catch a rule that the model has wrong too.
