@@ -128,6 +128,7 @@ fn transcript(election: Election) -> List<Text> {
   var nominees = first.nominees()
   var notices = withdrawn.map(it => "Withdrawn: P{it}, before the count.")
   var counts = [""] + basis_lines(election, first) + stage_lines(election, first)
+  var has_nominee_left = false
   for id in election.withdrawn_after_count {
     withdrawn.push(position(id))
     if not nominees.has(position(id)) {
@@ -135,6 +136,7 @@ fn transcript(election: Election) -> List<Text> {
       continue
     }
 
+    has_nominee_left = true
     nominees.retain(it => it != position(id))
     if not remaining(election, withdrawn)
         .any(it => not nominees.has(it) and is_allowed(election, nominees + [it])) {
@@ -153,6 +155,13 @@ fn transcript(election: Election) -> List<Text> {
     replacements = recount.nominees().filter(it => not nominees.has(it))
     notices.push("Withdrawn: {id}, replaced by {names(replacements)}.")
     nominees += replacements
+  }
+
+  if election.withdrawn_after_count.size >= 2 and has_nominee_left {
+    notices.push(
+      "Withdrawals after the count took effect in the order shown. "
+        + "Another order may give other nominees."
+    )
   }
 
   result_lines(election, nominees, withdrawn) + notices + counts

@@ -595,6 +595,21 @@ test "no list that keeps the nominees who stayed fills more places, or more rese
   }
 }
 
+test "whenever another order of withdrawals gives other nominees, the report says that it may" {
+  var changed_lists = 0
+  for seed in 19_000..20_000 {
+    election = random_withdrawals(seed)
+    var reordered = copy election, rng = random.new(seed)
+    rng.shuffle(edit reordered.withdrawn_after_count)
+    if count.run(reordered).nominees.sorted() == count.run(election).nominees.sorted() { continue }
+    expect report_of(election).contains(order_notice)
+      and report_of(reordered).contains(order_notice)
+    changed_lists += 1
+  }
+
+  expect changed_lists >= 20
+}
+
 fn has_left(election: Election, proposal: Int) -> Bool {
   (election.withdrawn_before_count + election.withdrawn_after_count).has("P{proposal}")
 }
