@@ -72,6 +72,8 @@ None.
   are checked after the ballots, in the order listed, with those before the count first.
 - Withdrawals after the count take effect one at a time. So a proposal that's listed later can still
   be a replacement, until its own turn comes.
+- The notice about the order of withdrawals is printed whether or not another order really would
+  give other nominees. A nominee that isn't replaced counts toward it, and an alternate doesn't.
 - A recount fills as many places and reserved places as it can beside the other nominees, so one
   withdrawal can bring in several replacements. They join the end of the list.
 - In a recount, step 1 still comes first, and looks only at those nominated in that recount. In

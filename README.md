@@ -109,6 +109,11 @@ Keeping them outranks filling a place, even a reserved one. It also outranks the
 final list can differ from a fresh count's,** and a proposal that exceeds a recount's quota can lose
 to a kept nominee that doesn't.
 
+**The order of `withdrawn_after_count` can pick the nominees.** In the example, P11 then P17 brings
+in P07 and P12, while P17 then P11 brings in P08 and P13. So list withdrawals as they arrived, and
+draw lots between any that arrived together. The report warns of this when two or more withdraw
+after the count, and at least one was a nominee at its turn.
+
 The report begins with the nominees as they now stand, with replacements at the end, and a line for
 each withdrawal. The recounts follow the first count. With `--alternates`, it also says who would
 come in if each nominee withdrew next, without printing those recounts:
@@ -116,6 +121,7 @@ come in if each nominee withdrew next, without printing those recounts:
     Withdrawn: E, before the count.
     Withdrawn: A, replaced by C.
     Withdrawn: F, not a nominee.
+    Withdrawals after the count took effect in the order shown. Another order may give other nominees.
     If B withdraws: replaced by D.
     If C withdraws: not replaced.
 
@@ -250,6 +256,8 @@ Only tested:
   for 2,000 small elections with withdrawals and 100 of nineteen proposals.
 - That a recount fills all the places and reserved places that it can, and that an alternate is
   exactly who comes in if that nominee withdraws next, each in about 1,000 elections.
+- That the report warns of the order of withdrawals if shuffling them changes the nominees, in 1,000
+  elections.
 - That withdrawing before the count is the same as being edited out, in 600 elections.
 - That the casting vote settles the right ties, in recounts too. For 1,000 elections each, the whole
   report is the model's, the list orders every tie that has a conflict of the chair's, and the first

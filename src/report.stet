@@ -8,7 +8,7 @@ import ./ledger { Tally }
 import ./limits { Shortfall }
 import ./lookahead { Harm }
 import ./order { Choice, Tiebreak }
-import ./withdrawal { Effect, Recount }
+import ./withdrawal { Effect, Recount, Withdrawal }
 
 // The outcome has to come from this election.
 pub fn text(election: Election, outcome: Outcome) -> Text {
@@ -45,6 +45,7 @@ fn nominees(election: Election, outcome: Outcome) -> Text {
     )
   }
 
+  if order_may_matter(outcome.withdrawals) { section.add(line(order_notice)) }
   for each in outcome.alternates {
     section.add(
       line("If {id(election, each.nominee)} withdraws: {replaced_by(election, each.replacements)}.")
@@ -52,6 +53,14 @@ fn nominees(election: Election, outcome: Outcome) -> Text {
   }
 
   section
+}
+
+const order_notice = "Withdrawals after the count took effect in the order shown. Another order may give other nominees."
+
+// Even the turn of one that isn't a nominee can matter, since it may be in another's recount.
+fn order_may_matter(withdrawals: [Withdrawal]) -> Bool {
+  withdrawals.count(each => each.effect is not :before_count) >= 2
+    and withdrawals.any(each => each.effect is :not_replaced | :replaced(_))
 }
 
 fn describe_effect(election: Election, effect: Effect) -> Text {
