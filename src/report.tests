@@ -401,3 +401,61 @@ test "no id can put a control character in the lines about withdrawals" {
   expect printed.contains("\nRecount after A") and printed.contains("\nIf B")
   expect not printed.contains("\u{1b}")
 }
+
+test "an id with a comma is quoted in sentences, and a direction mark is left out" {
+  ballots = ["2 Wu Both", "1 Both", "1 Lee", "1 Ng Wu"]
+  plain = election_of(1, ["Lee Law", "Wu Law", "Both Law", "Ng Law"], ballots)
+  election = with_ids(plain, name => match name {
+    "Both" => "Lee, Wu"
+    "Ng" => "Ng\u{200e}"
+    else => name
+  })
+
+  expect text(election, count.run(election, with_alternates: true)) == `
+    Nominees: 1 for 1 place
+      Wu    Law
+    If Wu withdraws: replaced by "Lee, Wu".
+
+    Ballots cast: 5
+    Conflicts of interest declared: 0
+    Quota to exceed: 2 1/2
+
+    Stage 1. First preferences.
+      Lee      1.000
+      Wu       2.000
+      Lee, Wu  1.000
+      Ng       1.000
+      Active 5 + retained 0 + exhausted 0 = 5
+
+    Stage 2. Ng is eliminated.
+      Its tie with "Lee, Wu" was settled by later preferences.
+      Its tie with Lee was settled by the order of the list of proposals.
+      Lee      1.000
+      Wu       3.000  was 2.000
+      Lee, Wu  1.000
+      Ng       0.000  was 1.000  out
+      Active 5 + retained 0 + exhausted 0 = 5
+
+    Stage 3. Wu exceeds the quota and is nominated, passing on 1/6 of its votes.
+      Lee      1.000
+      Wu       2.500  was 3.000  nominated  exactly 2 1/2
+      Lee, Wu  1.333  was 1.000             exactly 1 1/3
+      Active 2 1/3 + retained 2 1/2 + exhausted 1/6 = 5
+
+    `
+}
+
+// Renames the proposals, wherever they're named.
+fn with_ids(election: Election, rename: fn(Str) -> Text) -> Election {
+  var changed = copy election
+  for edit proposal in changed.proposals { proposal.id = rename(proposal.id) }
+  for edit conflict in changed.conflicts { conflict.proposal = rename(conflict.proposal) }
+  for edit name in changed.withdrawn_before_count { name = rename(name) }
+  for edit name in changed.withdrawn_after_count { name = rename(name) }
+  for edit ballot in changed.ballots { ballot.ranking = ballot.ranking.map(name => rename(name)) }
+  if edit changed.casting_vote is some(vote) {
+    vote.ranking = vote.ranking.map(name => rename(name))
+  }
+
+  changed
+}
