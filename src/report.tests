@@ -1,7 +1,9 @@
 import random
 import ./count
 import ./election { Group }
-import ./model { full_size_election, random_election, short_ballot_election, with_withdrawals }
+import ./model {
+  chaired_election, full_size_election, random_election, short_ballot_election, with_withdrawals,
+}
 import ./samples { election_of }
 
 fn report_of(election: Election) -> Text { text(election, count.run(election)) }
@@ -458,4 +460,67 @@ fn with_ids(election: Election, rename: fn(Str) -> Text) -> Election {
   }
 
   changed
+}
+
+// Renames the departments and the career stages, and retitles the proposals.
+fn with_other_names(election: Election, rename: fn(Str) -> Text) -> Election {
+  var changed = copy election
+  for edit group in changed.departments { group.name = rename(group.name) }
+  for edit group in changed.career_stages { group.name = rename(group.name) }
+  for edit proposal in changed.proposals {
+    proposal.title = rename("Title")
+    proposal.department = rename(proposal.department)
+    if proposal.career_stage is some(stage) { proposal.career_stage = rename(stage) }
+  }
+
+  changed
+}
+
+fn full_report_of(election: Election) -> Text {
+  text(election, count.run(election, with_alternates: true))
+}
+
+test "every sentence quotes each id that has a comma, and nothing else is ever quoted" {
+  seed = each(25_000..25_500)
+  election = chaired_election(seed)
+
+  // About half of the ids are put in brackets, so that they can be found in the report.
+  renamed = with_ids(election, name => if Int(name.bytes[name.size - 1]) % 2 == seed % 2 {
+    "<{name};x>"
+  } else {
+    name
+  })
+
+  with_semicolons = with_other_names(renamed, name => "{name}; y")
+  expected = full_report_of(with_semicolons).lines().map(printed => {
+    is_table_row = printed.trim().contains("  ")
+    quoted: Text = if is_table_row {
+      printed
+    } else {
+      printed.replace("<", "\"<").replace(">", ">\"")
+    }
+
+    quoted.replace(";", ",")
+  })
+
+  with_commas =
+    with_other_names(with_ids(renamed, name => name.replace(";", ",")), name => "{name}, y")
+  expect full_report_of(with_commas) == expected.join("\n") + "\n"
+}
+
+test "a direction mark in any name or title leaves the whole report as it was" {
+  election = with_other_names(chaired_election(each(25_500..25_700)), name => name)
+  mark = each("\u{200e}", "\u{200f}", "\u{61c}")
+  marked = with_other_names(
+    with_ids(election, name => with_marks(name, mark)),
+    name => with_marks(name, mark),
+  )
+  expect full_report_of(marked) == full_report_of(election)
+}
+
+fn with_marks(name: Str, mark: Str) -> Text { "{mark}{name[..1]}{mark}{name[1..]}{mark}" }
+
+test "the other characters that change the direction of text are still shown as U+FFFD" {
+  election = with_ids(election_of(1, ["A"], ["1 A"]), name => "{name}\u{202e}\u{2066}")
+  expect report_of(election).contains("\nStage 2. A\u{fffd}\u{fffd} exceeds")
 }
