@@ -1,7 +1,8 @@
 # Notes
 
 ## Open questions about the spec
-None.
+- Should an id that has a double quote be escaped or refused? Only a comma causes quoting, and
+  nothing is escaped. So two proposals called `"Lee` and `Wu"` are listed just as `Lee, Wu` is.
 
 ## Rules that must always hold
 1. No vote is lost or made up. At every stage of every count, the active, retained and exhausted
@@ -39,6 +40,7 @@ None.
   stands aside. Between proposals that it leaves out, the one that's listed first is the stronger.
 - A proposal that a stage excludes is still part of its tie at that stage. So if the chair has a
   conflict with it, the list orders that tie among the proposals that are excluded together.
+- Only proposals' ids are quoted for a comma, and never the names of departments or career stages.
 - The rivals in a line about a tie are in the order of the list, whatever the casting vote says.
 - The casting vote is checked after the withdrawals, and before looking for a usable preference: its
   reviewer first, and then its ranking in order. Ranking a proposal twice is refused, even if it has

@@ -21,6 +21,9 @@ place needs it. The report flags each one below the nominees:
 
     Unranked: D is nominated, though no ballot has a usable preference for it.
 
+Outside the tables, an id that has a comma is put in double quotes, as in `replaced by "Lee, Wu"`.
+The direction marks U+200E, U+200F and U+061C are left out of the whole report.
+
 ## The election
 
 ```json
@@ -273,6 +276,8 @@ Only tested:
   elections and 600 of nineteen proposals, and in 200 more with withdrawals and alternates.
 - The numbers of conflicts declared and of preferences removed.
 - That the report doesn't depend on who cast which ballot, and that no name can add a line to it.
+- That ids with commas are quoted in every sentence, and that direction marks change nothing, in 500
+  and 200 elections.
 - Which names look so alike that they count as one name declared twice. Every character is tried,
   and so are 2,500 names that are retyped with a mix of changes.
 - Reading the JSON, the reason that's given for a refusal, and the command's exit codes.

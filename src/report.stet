@@ -198,7 +198,13 @@ fn votes_table(election: Election, stage: Stage, before: read Tally?) -> Text {
     change: Text = if was == votes { "" } else { "was {was.to_three_places()}" }
     status = if standing is :continuing { "" } else { standing.name }
     exact: Text = if votes.is_whole() { "" } else { "exactly {votes.mixed()}" }
-    rows.push(row([id(election, proposal), votes.to_three_places(), change, status, exact]))
+    rows.push(row([
+      election.proposals[proposal].id,
+      votes.to_three_places(),
+      change,
+      status,
+      exact,
+    ]))
   }
 
   unicode.format_table(rows, [:left, :left, :right])
@@ -207,10 +213,18 @@ fn votes_table(election: Election, stage: Stage, before: read Tally?) -> Text {
 // An empty first cell indents the row.
 fn row(cells: [Str]) -> List<Text> { [""] + cells.map(cell => "{cell}") }
 
-// A name can't add a line to the report, or send commands to a terminal.
-fn line(words: Str) -> Text { printf.replace_control_chars(words) + "\n" }
+// A name can't add a line to the report, or send commands to a terminal. The three direction marks
+// are left out, as `unicode.format_table` leaves them out of the tables.
+fn line(words: Str) -> Text {
+  unmarked = words.replace("\u{200e}", "").replace("\u{200f}", "").replace("\u{61c}", "")
+  printf.replace_control_chars(unmarked) + "\n"
+}
 
-fn id(election: Election, proposal: Position) -> Str { election.proposals[proposal].id }
+// Names a proposal in a sentence, where an id with a comma would read as two unless it's quoted.
+fn id(election: Election, proposal: Position) -> Text {
+  name = election.proposals[proposal].id
+  if name.contains(",") { "\"{name}\"" } else { name }
+}
 
 fn ids(election: Election, proposals: [Position]) -> Text {
   proposals.map(proposal => id(election, proposal)).join(", ")
