@@ -21,7 +21,7 @@ pub data Choice { proposal: Position, ties: List<Tie> = [] }
 pub type Order {
   pub readonly strongest_first: List<Position> = [],
   preferences: List<List<Int>>,   // how many ballots rank each proposal first, second and so on
-  history: List<List<Nat>> = [],  // what each proposal held at each stage
+  history: List<List<Int>> = [],  // at each stage, how many proposals had fewer votes than each
   levels: List<Int>,              // how many the ballots put below each, so a tie shares one level
   casting_ranks: List<Int>,       // each proposal's, with all that are left out equal last
   conflicts: List<Position>,      // the chair's, less any that are nominated or out
@@ -66,15 +66,21 @@ spec fn Order.is_tied_with_conflict(self, proposal: Int) -> Bool {
   any conflict in @conflicts { @are_tied(proposal, conflict) }
 }
 
-// How far `a` was ahead of `b` at the latest stage where they differed, or 0 if they never did.
-spec fn lead(history: [List<Nat>], a: Int, b: Int) -> Int {
-  held = history.last() else return 0
-  ahead = amount(held, a) - amount(held, b)
+// How many levels `a` was ahead of `b` at the latest stage where they differed, or 0 if they never
+// did.
+spec fn lead(history: [List<Int>], a: Int, b: Int) -> Int {
+  by_votes = history.last() else return 0
+  ahead = (by_votes.get(a) else 0) - (by_votes.get(b) else 0)
   if ahead != 0 { ahead } else { lead(history[..history.size - 1], a, b) }
 }
 
-spec fn amount(held: [Nat], proposal: Int) -> Int {
-  if held.get(proposal) is some(units) { units.value() } else { 0 }
+// A proposal has a higher level just when it holds more votes.
+spec fn are_levels_of(levels: [Int], held: [Nat]) -> Bool {
+  levels.size == held.size and every a, votes_of_a in held {
+    every b, votes_of_b in held {
+      (levels[a] > levels[b]) == (votes_of_a.value() > votes_of_b.value())
+    }
+  }
 }
 
 pub fn Order.new(
@@ -112,12 +118,15 @@ pub fn Order.new(
 pub fn Order.add_stage(edit self, held: [Nat], standings: [Standing]) {
   require held.size == @preferences.size, standings.size == held.size
   claim @conflicts == (old @conflicts).filter(proposal => standings[proposal] is :continuing)
+  claim @history.last() is some(latest)
+    and @history == old @history + [latest]
+    and are_levels_of(latest, held)
 
   // Proposals with equal votes keep their order from the stage before.
   by_votes = levels_of_votes(held)
   @levels =
     levels_of(List.filled_by(held.size, proposal => (by_votes[proposal], @levels[proposal])))
-  @history.push(copy held)
+  @history.push(by_votes)
   prove every a, level_of_a in @levels {
     every b, level_of_b in @levels { (level_of_a > level_of_b) == @ballots_favor(a, b) }
   }
@@ -169,12 +178,7 @@ fn levels_of<K: Ordered + Copy>(keys: [K]) -> List<Int> {
 
 // The same for amounts of votes, which have no `<`.
 fn levels_of_votes(held: [Nat]) -> List<Int> {
-  claim result.size == held.size
-  claim every a, votes_of_a in held {
-    every b, votes_of_b in held {
-      (result[a] > result[b]) == (votes_of_a.value() > votes_of_b.value())
-    }
-  }
+  claim are_levels_of(result, held)
 
   var sorted = copy held
   sorted.sort_with((a, b) => a.compare(b) < 0)
@@ -209,7 +213,7 @@ fn Order.tiebreak(self, a: Position, b: Position) -> Tiebreak {
   claim if result is :casting_vote { @are_tied(a, b) and not @is_tied_with_conflict(a) }
 
   if @levels[a] != @levels[b] {
-    at = @history.find_last_where(held => held[a] != held[b]) else return :later_preferences
+    at = @history.find_last_where(stage => stage[a] != stage[b]) else return :later_preferences
     return :earlier_stage(at + 1)
   }
 
