@@ -22,6 +22,8 @@ place needs it. The report flags each one below the nominees:
     Unranked: D is nominated, though no ballot has a usable preference for it.
 
 Outside the tables, an id that has a comma is put in double quotes, as in `replaced by "Lee, Wu"`.
+The name of a department or a career stage never is. **A double quote in an id is neither escaped
+nor refused,** so two proposals called `"Lee` and `Wu"` are listed just as the one id `Lee, Wu` is.
 The direction marks U+200E, U+200F and U+061C are left out of the whole report.
 
 ## The election
@@ -59,9 +61,10 @@ List the proposals in an order drawn by lot, since it settles the last ties.
 
 ## The count
 
-Conflicted preferences are removed first. The quota is the ballots that still have a preference,
-divided by one more than the places that the caps allow to be filled. Until those are filled, each
-stage takes the first of these steps that applies:
+Each conflicted preference is first removed from that reviewer's ballot, and their later preferences
+move up. The quota is the ballots that still have a preference, divided by one more than the places
+that the caps allow to be filled. Until those are filled, each stage takes the first of these steps
+that applies:
 
 1. Exclude the proposals whose department or career stage is at its cap.
 2. Exclude those whose nomination would cost a reserved place, or leave a place empty.
