@@ -3,20 +3,7 @@ import random
 import ./count { Event, Stage }
 import ./election { Ballot, Conflict, Election, Name, Position }
 import ./model { chaired_election, chairs_choices, chairs_conflicts, usable_rankings }
-import ./report
-import ./samples { election_of }
-
-fn report_of(election: Election, with_alternates: Bool = false) -> Text {
-  report.text(election, count.run(election, with_alternates))
-}
-
-// Gives the chair a casting vote, which is written as "B A".
-fn casting(election: Election, ranking: Str, chair: Name = "Ann") -> Election {
-  var changed = copy election
-  changed.reviewers.push_unique(chair)
-  changed.casting_vote = Ballot { reviewer: chair, ranking: ranking.words().map(id => "{id}") }
-  changed
-}
+import ./samples { casting, election_of, report_of }
 
 test "the casting vote settles a tie, and needn't agree with the chair's ballot" {
   election = election_of(1, ["A Law", "B Law"], ["1 A", "1 B"])

@@ -7,6 +7,7 @@ import ./count { Stage }
 import ./election { Ballot, Conflict, Election, Group, Name, Position, Proposal }
 import ./ledger { Standing }
 import ./lookahead { Harm }
+import ./samples { nineteen_teams }
 
 // Up to seven proposals, and crowded enough that ties and limits often matter.
 pub fn random_election(seed: Int, has_limits: Bool = true) -> Election {
@@ -437,11 +438,7 @@ test "every stage of a count of nineteen proposals agrees with the model" {
   expect_agreement(full_size_election(each(0..300)))
 }
 
-const example: [u8] = embed "../examples/nineteen-teams.json"
-
-test "every stage of the example agrees with the model" {
-  expect_agreement(Election.from_json(example))
-}
+test "every stage of the example agrees with the model" { expect_agreement(nineteen_teams()) }
 
 fn expect_agreement(election: Election) {
   outcome = count.run(election)

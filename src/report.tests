@@ -4,9 +4,7 @@ import ./election { Group }
 import ./model {
   chaired_election, full_size_election, random_election, short_ballot_election, with_withdrawals,
 }
-import ./samples { election_of }
-
-fn report_of(election: Election) -> Text { text(election, count.run(election)) }
+import ./samples { election_of, report_of, with_ids, with_other_names }
 
 test "the whole report of a small count" {
   proposals = ["A law senior", "B law senior", "C art senior", "D art early"]
@@ -136,18 +134,7 @@ test "a surplus that's all exhausted is still shown as a move" {
 
 test "no id, title or group's name adds a line anywhere in the report" {
   election = full_size_election(each(2100..2200))
-  var hostile = copy election
-  for edit group in hostile.departments { group.name = "{group.name}\n" }
-  for edit group in hostile.career_stages { group.name = "{group.name}\n" }
-  for edit conflict in hostile.conflicts { conflict.proposal = "{conflict.proposal}\n" }
-  for edit ballot in hostile.ballots { ballot.ranking = ballot.ranking.map(name => "{name}\n") }
-  for edit proposal in hostile.proposals {
-    proposal.id = "{proposal.id}\n"
-    proposal.title += "\n"
-    proposal.department = "{proposal.department}\n"
-    if proposal.career_stage is some(stage) { proposal.career_stage = "{stage}\n" }
-  }
-
+  hostile = with_other_names(with_ids(election, name => "{name}\n"), name => "{name}\n")
   expect report_of(hostile).count("\n") == report_of(election).count("\n")
 }
 
@@ -223,8 +210,7 @@ test "recounts and alternates are the same too, wherever conflicted preferences 
   seed = each(3300..3400)
   election = with_withdrawals(each(random_election(seed), short_ballot_election(seed)), seed)
   changed = with_conflicts_ranked(election, each(0.0, 1.0), seed)
-  expect text(changed, count.run(changed, with_alternates: true))
-    == text(election, count.run(election, with_alternates: true))
+  expect report_of(changed, with_alternates: true) == report_of(election, with_alternates: true)
 }
 
 // Strikes out each conflicted preference, and with this chance ranks the proposal at random.
@@ -399,7 +385,7 @@ test "an unranked nominee's id can't forge a line" {
 test "no id can put a control character in the lines about withdrawals" {
   var election = election_of(2, ["A\u{1b}", "B\u{1b}", "C\u{1b}", "D\u{1b}"], ["1 A\u{1b} B\u{1b}"])
   election.withdrawn_after_count = ["A\u{1b}"]
-  printed = text(election, count.run(election, with_alternates: true))
+  printed = report_of(election, with_alternates: true)
   expect printed.contains("\nRecount after A") and printed.contains("\nIf B")
   expect not printed.contains("\u{1b}")
 }
@@ -413,7 +399,7 @@ test "an id with a comma is quoted in sentences, and a direction mark is left ou
     else => name
   })
 
-  expect text(election, count.run(election, with_alternates: true)) == `
+  expect report_of(election, with_alternates: true) == `
     Nominees: 1 for 1 place
       Wu    Law
     If Wu withdraws: replaced by "Lee, Wu".
@@ -447,39 +433,6 @@ test "an id with a comma is quoted in sentences, and a direction mark is left ou
     `
 }
 
-// Renames the proposals, wherever they're named.
-fn with_ids(election: Election, rename: fn(Str) -> Text) -> Election {
-  var changed = copy election
-  for edit proposal in changed.proposals { proposal.id = rename(proposal.id) }
-  for edit conflict in changed.conflicts { conflict.proposal = rename(conflict.proposal) }
-  for edit name in changed.withdrawn_before_count { name = rename(name) }
-  for edit name in changed.withdrawn_after_count { name = rename(name) }
-  for edit ballot in changed.ballots { ballot.ranking = ballot.ranking.map(name => rename(name)) }
-  if edit changed.casting_vote is some(vote) {
-    vote.ranking = vote.ranking.map(name => rename(name))
-  }
-
-  changed
-}
-
-// Renames the departments and the career stages, and retitles the proposals.
-fn with_other_names(election: Election, rename: fn(Str) -> Text) -> Election {
-  var changed = copy election
-  for edit group in changed.departments { group.name = rename(group.name) }
-  for edit group in changed.career_stages { group.name = rename(group.name) }
-  for edit proposal in changed.proposals {
-    proposal.title = rename("Title")
-    proposal.department = rename(proposal.department)
-    if proposal.career_stage is some(stage) { proposal.career_stage = rename(stage) }
-  }
-
-  changed
-}
-
-fn full_report_of(election: Election) -> Text {
-  text(election, count.run(election, with_alternates: true))
-}
-
 test "every sentence quotes each id that has a comma, and nothing else is ever quoted" {
   seed = each(25_000..25_500)
   election = chaired_election(seed)
@@ -492,7 +445,7 @@ test "every sentence quotes each id that has a comma, and nothing else is ever q
   })
 
   with_semicolons = with_other_names(renamed, name => "{name}; y")
-  expected = full_report_of(with_semicolons).lines().map(printed => {
+  expected = report_of(with_semicolons, with_alternates: true).lines().map(printed => {
     is_table_row = printed.trim().contains("  ")
     quoted: Text = if is_table_row {
       printed
@@ -505,7 +458,7 @@ test "every sentence quotes each id that has a comma, and nothing else is ever q
 
   with_commas =
     with_other_names(with_ids(renamed, name => name.replace(";", ",")), name => "{name}, y")
-  expect full_report_of(with_commas) == expected.join("\n") + "\n"
+  expect report_of(with_commas, with_alternates: true) == expected.join("\n") + "\n"
 }
 
 test "a direction mark in any name or title leaves the whole report as it was" {
@@ -515,7 +468,7 @@ test "a direction mark in any name or title leaves the whole report as it was" {
     with_ids(election, name => with_marks(name, mark)),
     name => with_marks(name, mark),
   )
-  expect full_report_of(marked) == full_report_of(election)
+  expect report_of(marked, with_alternates: true) == report_of(election, with_alternates: true)
 }
 
 fn with_marks(name: Str, mark: Str) -> Text { "{mark}{name[..1]}{mark}{name[1..]}{mark}" }

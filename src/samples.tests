@@ -1,5 +1,11 @@
-// Short ways to write an election in a test.
-import ./election { Ballot, Conflict, Election, Group, Limit, Places, Proposal }
+// Short ways to write an election in a test, to change it, and to get its report.
+import ./count
+import ./election { Ballot, Conflict, Election, Group, Limit, Name, Places, Proposal }
+import ./report
+
+const example_json: [u8] = embed "../examples/nineteen-teams.json"
+
+pub fn nineteen_teams() -> Election { Election.from_json(example_json) }
 
 // Each proposal is "ID", "ID DEPARTMENT" or "ID DEPARTMENT STAGE", and its groups have no limits
 // unless `caps` or `reserved` names them.
@@ -58,4 +64,49 @@ fn group_of(name: Str, caps: [(Str, Limit)], reserved: [(Str, Limit)]) -> Group 
   }
 
   group
+}
+
+pub fn withdrawing(election: Election, before: [Name] = [], after: [Name] = []) -> Election {
+  Election { ..election, withdrawn_before_count: copy before, withdrawn_after_count: copy after }
+}
+
+// Gives the chair a casting vote, which is written as "B A".
+pub fn casting(election: Election, ranking: Str, chair: Name = "Ann") -> Election {
+  var changed = copy election
+  changed.reviewers.push_unique(chair)
+  changed.casting_vote = Ballot { reviewer: chair, ranking: ranking.words().map(id => "{id}") }
+  changed
+}
+
+// Renames the proposals, wherever they're named.
+pub fn with_ids(election: Election, rename: fn(Str) -> Text) -> Election {
+  var changed = copy election
+  for edit proposal in changed.proposals { proposal.id = rename(proposal.id) }
+  for edit conflict in changed.conflicts { conflict.proposal = rename(conflict.proposal) }
+  for edit name in changed.withdrawn_before_count { name = rename(name) }
+  for edit name in changed.withdrawn_after_count { name = rename(name) }
+  for edit ballot in changed.ballots { ballot.ranking = ballot.ranking.map(name => rename(name)) }
+  if edit changed.casting_vote is some(vote) {
+    vote.ranking = vote.ranking.map(name => rename(name))
+  }
+
+  changed
+}
+
+// Renames the departments and the career stages, and retitles the proposals.
+pub fn with_other_names(election: Election, rename: fn(Str) -> Text) -> Election {
+  var changed = copy election
+  for edit group in changed.departments { group.name = rename(group.name) }
+  for edit group in changed.career_stages { group.name = rename(group.name) }
+  for edit proposal in changed.proposals {
+    proposal.title = rename("Title")
+    proposal.department = rename(proposal.department)
+    if proposal.career_stage is some(stage) { proposal.career_stage = rename(stage) }
+  }
+
+  changed
+}
+
+pub fn report_of(election: Election, with_alternates: Bool = false) -> Text {
+  report.text(election, count.run(election, with_alternates))
 }

@@ -1,6 +1,5 @@
 // Compares every line of the printed report with what the model says it should be. Each figure is
 // the model's, and each reason is found by trying every list. Only the spacing is left out.
-import ./count
 import ./election { Conflict, Election }
 import ./ledger { Standing }
 import ./model {
@@ -8,7 +7,7 @@ import ./model {
   is_allowed, model_count, random_election, ratio, reserved_filled, short_ballot_election,
   usable_rankings, with_withdrawals,
 }
-import ./report
+import ./samples { report_of }
 
 test "every figure and reason in the report is the model's" {
   expect_transcript(random_election(each(10_000..13_000)))
@@ -25,7 +24,7 @@ test "every figure and reason is the model's when the ballots are short" {
 test "those reports give every kind of reason" {
   elections = List.filled_by(300, at => full_size_election(1800 + at))
     + List.filled_by(200, at => short_ballot_election(3000 + at))
-  reports = elections.map(election => report.text(election, count.run(election))).join("")
+  reports = elections.map(election => report_of(election)).join("")
   for words in [
     "Left empty",
     "Its cap is",
@@ -67,7 +66,7 @@ test "those withdrawals have every kind of effect, and their recounts give every
     [random_election(seed), crossed_election(seed)].map(it => with_withdrawals(it, seed))
   })
 
-  reports = elections.map(election => report.text(election, count.run(election)))
+  reports = elections.map(election => report_of(election))
   lines = reports.flat_map(printed => printed.lines().map(line => "{line}"))
   for ending in [
     "before the count.", "not a nominee.", "not replaced.", "places: none", "exceed: 0",
@@ -93,7 +92,7 @@ test "every figure and reason is the model's when the chair has a casting vote" 
 test "those casting votes settle every kind of tie, in first counts and in recounts" {
   reports = List.filled_by(1000, at => {
     election = chaired_election(20_000 + at)
-    report.text(election, count.run(election))
+    report_of(election)
   })
 
   first_counts = reports.map(printed => printed.cut_text("Recount after").0).join("")
@@ -114,7 +113,7 @@ test "those casting votes settle every kind of tie, in first counts and in recou
 }
 
 fn expect_transcript(election: Election) {
-  printed = report.text(election, count.run(election)).lines().map(line => squeezed(line))
+  printed = report_of(election).lines().map(line => squeezed(line))
   expected = transcript(election).map(line => squeezed(line))
   for at, line in expected { expect printed.get(at) == line }
   expect printed.size == expected.size

@@ -5,18 +5,7 @@ import ./model {
   allowed_lists, crossed_election, full_size_election, is_allowed, random_election, reserved_filled,
   short_ballot_election, with_withdrawals,
 }
-import ./report
-import ./samples { election_of }
-
-fn report_of(election: Election) -> Text { report.text(election, count.run(election)) }
-
-fn report_with_alternates(election: Election) -> Text {
-  report.text(election, count.run(election, with_alternates: true))
-}
-
-fn withdrawing(election: Election, before: [Name] = [], after: [Name] = []) -> Election {
-  Election { ..election, withdrawn_before_count: copy before, withdrawn_after_count: copy after }
-}
+import ./samples { election_of, nineteen_teams, report_of, withdrawing }
 
 // Removes every mention of these proposals, as the office used to do by hand.
 fn edited_out(election: Election, ids: [Name]) -> Election {
@@ -222,7 +211,7 @@ test "each nominee's alternate keeps to the caps and the reserved places" {
   proposals = ["A Law senior", "B Law senior", "C Art early", "D Art senior", "E Art early"]
   ballots = ["1 A B C D", "1 A B D C", "1 B A C E", "1 C E A B", "1 D C A B"]
   election = election_of(2, proposals, ballots, caps: [("Law", 1)], reserved: [("early", 1)])
-  expect report_with_alternates(election) == `
+  expect report_of(election, with_alternates: true) == `
     Nominees: 2 for 2 places
       A    Law  senior
       C    Art  early
@@ -280,7 +269,7 @@ test "a recount strikes out every proposal that has withdrawn so far" {
   ballots = ["1 E A C", "1 A C", "1 A F D", "1 B G D", "1 B F D G", "1 E"]
   election =
     election_of(2, proposals, ballots, conflicts: [("r4", "G"), ("r1", "E")], caps: [("Law", 1)])
-  expect report_with_alternates(withdrawing(election, ["E"], ["F", "B"])) == `
+  expect report_of(withdrawing(election, ["E"], ["F", "B"]), with_alternates: true) == `
     Nominees: 2 for 2 places
       A    Law
       D    Art
@@ -370,7 +359,7 @@ test "there's no recount if nothing fits, and a later one can fill the place tha
     caps: [("Law", 1), ("Art", 1), ("early", 1), ("senior", 1)],
     reserved: [("early", 1)],
   )
-  expect report_with_alternates(withdrawing(election, after: ["A"])) == `
+  expect report_of(withdrawing(election, after: ["A"]), with_alternates: true) == `
     Nominees: 1 for 2 places
       B    Art  senior
     Left empty: 1 place, for want of proposals within the caps.
@@ -412,7 +401,7 @@ test "there's no recount if nothing fits, and a later one can fill the place tha
 
 test "a reserved place goes to open competition once its only proposal withdraws" {
   election = election_of(2, ["A Law", "B Law", "C Art"], ["2 A B", "1 C B"], reserved: [("Art", 1)])
-  expect report_with_alternates(withdrawing(election, after: ["C"])) == `
+  expect report_of(withdrawing(election, after: ["C"]), with_alternates: true) == `
     Nominees: 2 for 2 places
       A    Law
       B    Law
@@ -479,7 +468,7 @@ test "a kept place can cost a bloc the share that a fresh count would give it" {
 test "the report says that the order of withdrawals may matter, even if only one was a nominee" {
   ballots = ["1 A C", "1 B C", "1 B D", "1 D C"]
   election = election_of(1, ["A Law", "B Law", "C Law", "D Law"], ballots)
-  expect report_with_alternates(withdrawing(election, after: ["A", "B"])) == `
+  expect report_of(withdrawing(election, after: ["A", "B"]), with_alternates: true) == `
     Nominees: 1 for 1 place
       C    Law
     Withdrawn: A, not a nominee.
@@ -540,13 +529,12 @@ test "the report says that the order of withdrawals may matter, even if only one
     `
 }
 
-const example: [u8] = embed "../examples/nineteen-teams.json"
 const order_notice = "Withdrawals after the count took effect in the order shown. Another order may give other nominees."
 
 test "the order picks the example's replacements, and the report says that it may" {
   (first, second, for_first, for_second) =
     each(("P11", "P17", "P07", "P12"), ("P17", "P11", "P08", "P13"))
-  expect report_of(withdrawing(Election.from_json(example), after: [first, second])).contains(
+  expect report_of(withdrawing(nineteen_teams(), after: [first, second])).contains(
     "Withdrawn: {first}, replaced by {for_first}.\nWithdrawn: {second}, replaced by {for_second}.\n{order_notice}\n\n"
   )
 }
