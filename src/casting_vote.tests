@@ -2,7 +2,8 @@
 import random
 import ./count { Event, Stage }
 import ./election { Ballot, Conflict, Election, Name, Position }
-import ./model { chaired_election, chairs_choices, chairs_conflicts, usable_rankings }
+import ./model { chairs_choices, chairs_conflicts, usable_rankings }
+import ./random_elections { chaired_election }
 import ./samples { casting, election_of, report_of }
 
 test "the casting vote settles a tie, and needn't agree with the chair's ballot" {

@@ -1,7 +1,7 @@
 import random
 import ./count
 import ./election { Group }
-import ./model {
+import ./random_elections {
   chaired_election, full_size_election, random_election, short_ballot_election, with_withdrawals,
 }
 import ./samples { election_of, report_of, with_ids, with_other_names }

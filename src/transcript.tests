@@ -3,9 +3,11 @@
 import ./election { Conflict, Election }
 import ./ledger { Standing }
 import ./model {
-  Model, Ratio, Step, chaired_election, crossed_election, full_size_election, group_sizes,
-  is_allowed, model_count, random_election, ratio, reserved_filled, short_ballot_election,
-  usable_rankings, with_withdrawals,
+  Model, Ratio, Step, group_sizes, is_allowed, model_count, ratio, reserved_filled, usable_rankings,
+}
+import ./random_elections {
+  chaired_election, crossed_election, full_size_election, random_election, short_ballot_election,
+  with_withdrawals,
 }
 import ./samples { report_of }
 

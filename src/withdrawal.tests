@@ -1,9 +1,9 @@
 import random
 import ./count
 import ./election { Name }
-import ./model {
-  allowed_lists, crossed_election, full_size_election, is_allowed, random_election, reserved_filled,
-  short_ballot_election, with_withdrawals,
+import ./model { allowed_lists, is_allowed, reserved_filled }
+import ./random_elections {
+  full_size_election, random_election, short_ballot_election, withdrawal_election,
 }
 import ./samples { election_of, nineteen_teams, report_of, withdrawing }
 
@@ -541,16 +541,6 @@ test "the order picks the example's replacements, and the report says that it ma
 
 // The tests below judge only the result, so they'd catch a rule that the model has wrong too.
 
-fn random_withdrawals(seed: Int) -> Election {
-  election = match seed % 10 {
-    0 => full_size_election(seed)
-    1..=4 => random_election(seed)
-    else => crossed_election(seed)
-  }
-
-  with_withdrawals(election, seed)
-}
-
 fn withdrawing_next(election: Election, proposal: Position) -> Election {
   var changed = copy election
   changed.withdrawn_after_count.push(election.proposals[proposal].id)
@@ -558,7 +548,7 @@ fn withdrawing_next(election: Election, proposal: Position) -> Election {
 }
 
 test "an alternate is who gets the place if that nominee withdraws next, and nobody else moves" {
-  election = random_withdrawals(each(17_000..18_000))
+  election = withdrawal_election(each(17_000..18_000))
   outcome = count.run(election, with_alternates: true)
   expect outcome.alternates.map(it => it.nominee) == outcome.nominees
   for alternate in outcome.alternates {
@@ -568,7 +558,7 @@ test "an alternate is who gets the place if that nominee withdraws next, and nob
 }
 
 test "no list that keeps the nominees who stayed fills more places, or more reserved places" {
-  election = random_withdrawals(each(18_000..19_000))
+  election = withdrawal_election(each(18_000..19_000))
   var earlier = copy election
   if earlier.withdrawn_after_count.pop() is none { return }
 
@@ -586,7 +576,7 @@ test "no list that keeps the nominees who stayed fills more places, or more rese
 test "whenever another order of withdrawals gives other nominees, the report says that it may" {
   var changed_lists = 0
   for seed in 19_000..20_000 {
-    election = random_withdrawals(seed)
+    election = withdrawal_election(seed)
     var reordered = copy election, rng = random.new(seed)
     rng.shuffle(edit reordered.withdrawn_after_count)
     if count.run(reordered).nominees.sorted() == count.run(election).nominees.sorted() { continue }
