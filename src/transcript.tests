@@ -3,12 +3,13 @@
 import ./election { Conflict, Election }
 import ./ledger { Standing }
 import ./model {
-  Model, Ratio, Step, group_sizes, is_allowed, model_count, ratio, reserved_filled, usable_rankings,
+  Model, Step, group_sizes, is_allowed, model_count, reserved_filled, usable_rankings,
 }
 import ./random_elections {
   chaired_election, crossed_election, full_size_election, random_election, short_ballot_election,
   with_withdrawals,
 }
+import ./ratio { Ratio, ratio }
 import ./samples { report_of }
 
 test "every figure and reason in the report is the model's" {
