@@ -5,7 +5,9 @@ import ./ballots
 import ./count { Stage }
 import ./election { Conflict, Election, Group, Position }
 import ./ledger { Standing }
-import ./random_elections { full_size_election, random_election }
+import ./random_elections {
+  full_size_election, full_size_model_seeds, random_election, small_model_seeds,
+}
 import ./ratio { Ratio, ratio }
 import ./samples { nineteen_teams }
 
@@ -231,11 +233,11 @@ pub fn Model.nominees(self) -> List<Int> {
 }
 
 test "every stage of the count agrees with the model" {
-  expect_agreement(random_election(each(0..3000)))
+  expect_agreement(random_election(each(small_model_seeds)))
 }
 
 test "every stage of a count of nineteen proposals agrees with the model" {
-  expect_agreement(full_size_election(each(0..300)))
+  expect_agreement(full_size_election(each(full_size_model_seeds)))
 }
 
 test "every stage of the example agrees with the model" { expect_agreement(nineteen_teams()) }

@@ -1,9 +1,17 @@
 // Random elections for the tests. A seed always gives the same election.
+//
+// Most tests have a range of seeds of their own, so that between them they try more elections. Any
+// range will do for a new test, and an overlap does no harm. But some tests only show that another
+// test's elections are varied enough, and those two have to use the same seeds. Each such range is
+// a named constant, here or in transcript.tests.
 import random
 import ./count
 import ./election { Ballot, Conflict, Election, Group, Name, Proposal }
 import ./lookahead { Harm }
 import ./model { usable_rankings }
+
+// From `start` up to `end`, which is left out.
+pub fn seeds(start: Int, end: Int) -> List<Int> { List.filled_by(end - start, at => start + at) }
 
 // Up to seven proposals, and crowded enough that ties and limits often matter.
 pub fn random_election(seed: Int, has_limits: Bool = true) -> Election {
@@ -182,9 +190,13 @@ fn random_groups(
   groups
 }
 
+// model.tests compares these elections with the model, and the tests below show their variety.
+pub const small_model_seeds = seeds(0, 3000)
+pub const full_size_model_seeds = seeds(0, 300)
+
 test "the random elections reach every kind of event" {
-  events = List
-    .filled_by(300, seed => count.run(random_election(seed)))
+  events = small_model_seeds[..300]
+    .map(seed => count.run(random_election(seed)))
     .flat_map(outcome => outcome.stages.map(stage => stage.event))
   expect events.any(event => event is :exceeded_quota(choice, _) and choice.ties.size > 0)
   expect events.any(event => event is :unopposed(_))
@@ -194,7 +206,7 @@ test "the random elections reach every kind of event" {
 }
 
 test "the limits often get in the way of nineteen proposals" {
-  outcomes = List.filled_by(300, seed => count.run(full_size_election(seed)))
+  outcomes = full_size_model_seeds.map(seed => count.run(full_size_election(seed)))
   events = outcomes.flat_map(outcome => outcome.stages.map(stage => stage.event))
   for harm in [Harm.costs_reserved_place, :leaves_place_empty] {
     expect events.count(event => event is :blocked(out) and out.any(it => it.harm == harm)) >= 20

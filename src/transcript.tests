@@ -6,27 +6,34 @@ import ./model {
   Model, Step, group_sizes, is_allowed, model_count, reserved_filled, usable_rankings,
 }
 import ./random_elections {
-  chaired_election, crossed_election, full_size_election, random_election, short_ballot_election,
-  with_withdrawals,
+  chaired_election, crossed_election, full_size_election, random_election, seeds,
+  short_ballot_election, with_withdrawals,
 }
 import ./ratio { Ratio, ratio }
 import ./samples { report_of }
+
+// Each of these is used twice: to compare reports with the model's, and to show that those same
+// reports have every kind of line.
+const full_size_seeds = seeds(1800, 2100)
+const short_ballot_seeds = seeds(3000, 3200)
+const withdrawal_seeds = seeds(15_000, 16_000)
+const chaired_seeds = seeds(20_000, 21_000)
 
 test "every figure and reason in the report is the model's" {
   expect_transcript(random_election(each(10_000..13_000)))
 }
 
 test "every figure and reason in a report on nineteen proposals is the model's" {
-  expect_transcript(full_size_election(each(1800..2100)))
+  expect_transcript(full_size_election(each(full_size_seeds)))
 }
 
 test "every figure and reason is the model's when the ballots are short" {
-  expect_transcript(short_ballot_election(each(3000..3200)))
+  expect_transcript(short_ballot_election(each(short_ballot_seeds)))
 }
 
 test "those reports give every kind of reason" {
-  elections = List.filled_by(300, at => full_size_election(1800 + at))
-    + List.filled_by(200, at => short_ballot_election(3000 + at))
+  elections = full_size_seeds.map(seed => full_size_election(seed))
+    + short_ballot_seeds.map(seed => short_ballot_election(seed))
   reports = elections.map(election => report_of(election)).join("")
   for words in [
     "Left empty",
@@ -53,7 +60,7 @@ test "those reports give every kind of reason" {
 }
 
 test "every figure and reason is the model's when proposals withdraw" {
-  seed = each(15_000..16_000)
+  seed = each(withdrawal_seeds)
   expect_transcript(with_withdrawals(each(random_election(seed), crossed_election(seed)), seed))
 }
 
@@ -65,7 +72,7 @@ test "every figure and reason is the model's when some of nineteen proposals wit
 }
 
 test "those withdrawals have every kind of effect, and their recounts give every kind of reason" {
-  elections = List<Int>.filled_by(1000, at => 15_000 + at).flat_map(seed => {
+  elections = withdrawal_seeds.flat_map(seed => {
     [random_election(seed), crossed_election(seed)].map(it => with_withdrawals(it, seed))
   })
 
@@ -89,15 +96,11 @@ test "those withdrawals have every kind of effect, and their recounts give every
 }
 
 test "every figure and reason is the model's when the chair has a casting vote" {
-  expect_transcript(chaired_election(each(20_000..21_000)))
+  expect_transcript(chaired_election(each(chaired_seeds)))
 }
 
 test "those casting votes settle every kind of tie, in first counts and in recounts" {
-  reports = List.filled_by(1000, at => {
-    election = chaired_election(20_000 + at)
-    report_of(election)
-  })
-
+  reports = chaired_seeds.map(seed => report_of(chaired_election(seed)))
   first_counts = reports.map(printed => printed.cut_text("Recount after").0).join("")
   recounts = reports.filter_map(printed => printed.cut_text("Recount after").1).join("")
   for counts in [first_counts, recounts] {
