@@ -88,6 +88,51 @@ test "its reason comes after later preferences, and before the order of the list
     `
 }
 
+test "it doesn't overrule the votes at an earlier stage" {
+  var election =
+    election_of(1, ["A Law", "B Law", "C Art", "D Art"], ["4 A", "3 C", "2 B", "1 D B"])
+  election.proposals[0].title = "Torts, old and new"
+  expect report_of(casting(election, "B C")) == `
+    Nominees: 1 for 1 place
+      A  Torts, old and new  Law
+
+    Ballots cast: 10
+    Conflicts of interest declared: 0
+    Quota to exceed: 5
+
+    Stage 1. First preferences.
+      A  4.000
+      B  2.000
+      C  3.000
+      D  1.000
+      Active 10 + retained 0 + exhausted 0 = 10
+
+    Stage 2. D is eliminated.
+      A  4.000
+      B  3.000  was 2.000
+      C  3.000
+      D  0.000  was 1.000  out
+      Active 10 + retained 0 + exhausted 0 = 10
+
+    Stage 3. B is eliminated.
+      Its tie with C was settled by the votes at stage 1.
+      A  4.000
+      B  0.000  was 3.000  out
+      C  3.000
+      Active 7 + retained 0 + exhausted 3 = 10
+
+    Stage 4. C is eliminated.
+      A  4.000
+      C  0.000  was 3.000  out
+      Active 4 + retained 0 + exhausted 6 = 10
+
+    Stage 5. A is nominated, as there's a place for every proposal that's left.
+      No votes move.
+      Active 0 + retained 4 + exhausted 6 = 10
+
+    `
+}
+
 test "a nominee that only the casting vote ranks is still unranked" {
   proposals = ["A Law", "B Law", "C Art", "D Art"]
   election =
@@ -370,6 +415,99 @@ test "a protected proposal is part of the tie, so the chair stands aside for it 
       A is protected: eliminating it would leave a reserved place unfilled.
       Its tie with B was settled by the order of the list of proposals.
     `)
+}
+
+test "that holds too where the proposal's cap is below its reserved places" {
+  election = election_of(
+    2,
+    ["B Law", "C Law", "A Art"],
+    ["1 A", "1 B", "1 C"],
+    conflicts: [("Ann", "A")],
+    caps: [("Art", 1)],
+    reserved: [("Art", 2)],
+  )
+  expect report_of(casting(election, "C B")) == `
+    Nominees: 2 for 2 places
+      B    Law
+      A    Art
+    Unfilled: 1 of 2 places reserved for the department Art. Its cap is 1.
+
+    Ballots cast: 3
+    Conflicts of interest declared: 1
+    Quota to exceed: 1
+
+    Stage 1. First preferences.
+      B  1.000
+      C  1.000
+      A  1.000
+      Active 3 + retained 0 + exhausted 0 = 3
+
+    Stage 2. C is eliminated.
+      A is protected: eliminating it would leave a reserved place unfilled.
+      Its tie with B was settled by the order of the list of proposals.
+      B  1.000
+      C  0.000  was 1.000  out
+      A  1.000
+      Active 2 + retained 0 + exhausted 1 = 3
+
+    Stage 3. B is nominated, as there's a place for every proposal that's left.
+      No votes move.
+      Active 1 + retained 1 + exhausted 1 = 3
+
+    Stage 4. A is nominated, as there's a place for every proposal that's left.
+      No votes move.
+      Active 0 + retained 2 + exhausted 1 = 3
+
+    `
+}
+
+test "among those excluded together, the chair stands aside only from the tie with the conflict" {
+  proposals = ["A Law", "B Law", "C Law", "D Law", "E Law", "F Art"]
+  ballots = ["4 A", "1 B", "1 C", "1 F"]
+  election = election_of(2, proposals, ballots, conflicts: [("Ann", "B")], caps: [("Law", 1)])
+  expect report_of(casting(election, "C E B D")) == `
+    Nominees: 2 for 2 places
+      A    Law
+      F    Art
+
+    Ballots cast: 7
+    Conflicts of interest declared: 1
+    Quota to exceed: 2 1/3
+
+    Stage 1. First preferences.
+      A  4.000
+      B  1.000
+      C  1.000
+      D  0.000
+      E  0.000
+      F  1.000
+      Active 7 + retained 0 + exhausted 0 = 7
+
+    Stage 2. A exceeds the quota and is nominated, passing on 5/12 of its votes.
+      A  2.333  was 4.000  nominated  exactly 2 1/3
+      B  1.000
+      C  1.000
+      D  0.000
+      E  0.000
+      F  1.000
+      Active 3 + retained 2 1/3 + exhausted 1 2/3 = 7
+
+    Stage 3. Excluded by a cap: B, C, E, D.
+      B: the department Law is at its cap.
+      C: the department Law is at its cap.
+      E: the department Law is at its cap.
+      D: the department Law is at its cap.
+      A  2.333             nominated  exactly 2 1/3
+      B  0.000  was 1.000  out
+      C  0.000  was 1.000  out
+      F  1.000
+      Active 1 + retained 2 1/3 + exhausted 3 2/3 = 7
+
+    Stage 4. F is nominated, as there's a place for every proposal that's left.
+      No votes move.
+      Active 0 + retained 3 1/3 + exhausted 3 2/3 = 7
+
+    `
 }
 
 // The tests below judge only the result, so they'd catch a rule that the model has wrong too.

@@ -1,4 +1,5 @@
 import random
+import ./samples { casting, election_of, withdrawing }
 
 const sample = `
   {
@@ -147,6 +148,13 @@ test "a name is still the same one after any mix of those changes" {
   expect election.validate() fails :declared_twice(_, _)
 }
 
+test "an I with a separate dot above is the same as a plain one" {
+  expect sample_declaring(:reviewer, ["I\u{307}pek", "Ipek"]).validate() fails :declared_twice(
+    :reviewer,
+    "Ipek",
+  )
+}
+
 test "names that a reader can tell apart are different names" {
   names: List<Name> = [
     "José Lee",
@@ -235,29 +243,43 @@ test "a withdrawal names a declared proposal, once" {
   expect refusal_with(list + `: ["A", "B", "A"]`) == `the proposal "A" is withdrawn twice`
 }
 
-fn casting(reviewer: Str, ranking: Str) -> Text {
+fn casting_field(reviewer: Str, ranking: Str) -> Text {
   "\"casting_vote\": \{\"reviewer\": \"{reviewer}\", \"ranking\": {ranking}}"
 }
 
 test "any reviewer may have the casting vote, and it may be empty or name a withdrawn proposal" {
-  vote = casting(each("Ann", "Cy"), each(`[]`, `["B", "A"]`))
+  vote = casting_field(each("Ann", "Cy"), each(`[]`, `["B", "A"]`))
   expect refusal_with(vote + each("", `, "withdrawn_before_count": ["A"]`)) == "accepted"
 }
 
 test "a casting vote is refused for its first fault, even if that's about a conflict" {
-  expect refusal_with(casting("ann", `["C"]`))
+  expect refusal_with(casting_field("ann", `["C"]`))
     == `the casting vote names the reviewer "ann", which isn't declared`
-  expect refusal_with(casting("Ann", `["B", "a", "B"]`))
+  expect refusal_with(casting_field("Ann", `["B", "a", "B"]`))
     == `the casting vote names the proposal "a", which isn't declared`
-  expect refusal_with(casting("Ann", `["A", "A", "C"]`))
+  expect refusal_with(casting_field("Ann", `["A", "A", "C"]`))
     == `the casting vote ranks "A" more than once`
 }
 
 test "the casting vote is checked after the withdrawals" {
-  expect refusal_with(casting("Di", `[]`) + `, "withdrawn_after_count": ["A", "A"]`)
+  expect refusal_with(casting_field("Di", `[]`) + `, "withdrawn_after_count": ["A", "A"]`)
     == `the proposal "A" is withdrawn twice`
 }
 
+test "a ballot's first fault comes before any in the withdrawals or the casting vote" {
+  election = election_of(1, ["A", "B"], ["1 A", "1 B B Z"], conflicts: [("r2", "B")])
+  expect casting(withdrawing(election, before: ["Y"]), "X").validate() fails :ranked_twice(
+    "r2",
+    "B",
+  )
+}
+
+test "the withdrawals before the count are checked before those after it" {
+  election = withdrawing(election_of(1, ["A", "B"], ["1 A"]), before: ["B", "B"], after: ["Z"])
+  expect casting(election, "X").validate() fails :withdrawn_twice("B")
+}
+
 test "there's only one casting vote" {
-  expect refusal_with(casting("Ann", `[]`) + ", " + casting("Bo", `[]`)).contains("appears twice")
+  expect refusal_with(casting_field("Ann", `[]`) + ", " + casting_field("Bo", `[]`))
+    .contains("appears twice")
 }

@@ -83,6 +83,54 @@ test "the report says why a proposal was protected or excluded" {
   expect report.contains("B is nominated, as there's a place for every proposal that's left.")
 }
 
+test "the favorite is excluded if nominating it would leave a place empty" {
+  proposals = ["A Law senior", "B Law early", "C Art senior", "D Art senior"]
+  ballots = ["2 A D", "1 A C", "1 C", "1 D"]
+  expect report_of(election_of(2, proposals, ballots, caps: [("Law", 1), ("senior", 1)])) == `
+    Nominees: 2 for 2 places
+      D    Art  senior
+      B    Law  early
+    Unranked: B is nominated, though no ballot has a usable preference for it.
+
+    Ballots cast: 5
+    Conflicts of interest declared: 0
+    Quota to exceed: 1 2/3
+
+    Stage 1. First preferences.
+      A  3.000
+      B  0.000
+      C  1.000
+      D  1.000
+      Active 5 + retained 0 + exhausted 0 = 5
+
+    Stage 2. Excluded to make room: A.
+      A: nominating it would leave a place empty.
+      A  0.000  was 3.000  out
+      B  0.000
+      C  2.000  was 1.000
+      D  3.000  was 1.000
+      Active 5 + retained 0 + exhausted 0 = 5
+
+    Stage 3. D exceeds the quota and is nominated, passing on 4/9 of its votes.
+      B  0.000
+      C  2.000
+      D  1.667  was 3.000  nominated  exactly 1 2/3
+      Active 2 + retained 1 2/3 + exhausted 1 1/3 = 5
+
+    Stage 4. Excluded by a cap: C.
+      C: the career stage senior is at its cap.
+      B  0.000
+      C  0.000  was 2.000  out
+      D  1.667             nominated  exactly 1 2/3
+      Active 0 + retained 1 2/3 + exhausted 3 1/3 = 5
+
+    Stage 5. B is nominated, as there's a place for every proposal that's left.
+      No votes move.
+      Active 0 + retained 1 2/3 + exhausted 3 1/3 = 5
+
+    `
+}
+
 test "in a tie of three, each rival is given the rule that separated it" {
   expect report_of(election_of(1, ["A", "B", "C", "D", "E"], ["1 A C", "1 B"])).contains(`
     Stage 2. E is eliminated.
@@ -429,6 +477,39 @@ test "an id with a comma is quoted in sentences, and a direction mark is left ou
       Wu       2.500  was 3.000  nominated  exactly 2 1/2
       Lee, Wu  1.333  was 1.000             exactly 1 1/3
       Active 2 1/3 + retained 2 1/2 + exhausted 1/6 = 5
+
+    `
+}
+
+test "a double quote in an id isn't escaped, and a department's name is never quoted" {
+  plain = election_of(1, ["A Law", "B Tax"], ["2 A", "1 B"])
+  var election = with_ids(plain, name => if name == "A" { `The "Big" Dig` } else { `Lee, "Wu"` })
+  election.departments[1] = Group { name: "Law, Tax", cap: 0, reserved: 1 }
+  election.proposals[1].department = "Law, Tax"
+  expect report_of(election, with_alternates: true) == `
+    Nominees: 1 for 1 place
+      The "Big" Dig    Law
+    Unfilled: 1 of 1 place reserved for the department Law, Tax. Its cap is 0.
+    If The "Big" Dig withdraws: not replaced.
+
+    Ballots cast: 3
+    Conflicts of interest declared: 0
+    Quota to exceed: 1 1/2
+
+    Stage 1. First preferences.
+      The "Big" Dig  2.000
+      Lee, "Wu"      1.000
+      Active 3 + retained 0 + exhausted 0 = 3
+
+    Stage 2. Excluded by a cap: "Lee, "Wu"".
+      "Lee, "Wu"": the department Law, Tax is at its cap.
+      The "Big" Dig  2.000
+      Lee, "Wu"      0.000  was 1.000  out
+      Active 2 + retained 0 + exhausted 1 = 3
+
+    Stage 3. The "Big" Dig exceeds the quota and is nominated, passing on 1/4 of its votes.
+      The "Big" Dig  1.500  was 2.000  nominated  exactly 1 1/2
+      Active 0 + retained 1 1/2 + exhausted 1 1/2 = 3
 
     `
 }
