@@ -99,7 +99,9 @@ pub fn without_conflicts(election: Election) -> List<Ranking> {
 }
 
 // Returns the casting vote of a validated election, or an empty ranking if it has none. The chair's
-// conflicts are removed, as any reviewer's are.
+// conflicts are removed, as any reviewer's are. That changes no tie, since the chair stands aside
+// from any that has one. But it means that the count never learns whether the chair ranked a
+// conflict, so no slip in the rules for ties could give that away.
 pub fn casting_ranking(election: Election) -> Ranking {
   claim if election.casting_vote is some(cast) {
     has_ids(election, result, usable(election, cast.reviewer, cast.ranking))

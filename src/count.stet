@@ -310,7 +310,7 @@ fn Rules.next_event(self, stage: Stage, order: Order, nominees: [Position]) -> E
     @has_room(nominees, nominee)
   }
 
-  continuing = order.strongest_first.filter(proposal => stage.standings[proposal] is :continuing)
+  continuing = order.strongest_first(stage.standings)
   capped = continuing.filter_map(proposal => {
     Capped { proposal, by: try limits.full_group(@election, nominees, proposal) }
   })

@@ -1,14 +1,16 @@
+const all_continuing = [Standing.continuing; 3]
+
 fn order_after(rankings: [Ranking], stages: [[u64; 3]], casting_vote: [Position] = []) -> Order {
   var order = Order(rankings, casting_vote, [], 3)
   for stage in stages {
-    order.add_stage(stage.map(votes => Nat.from_u64(votes)), [Standing.continuing; 3])
+    order.add_stage(stage.map(votes => Nat.from_u64(votes)), all_continuing)
   }
 
   order
 }
 
-fn Order.strongest(self) -> Choice { @first_of(@strongest_first) }
-fn Order.weakest(self) -> Choice { @first_of(@strongest_first.reversed()) }
+fn Order.strongest(self) -> Choice { @first_of(@strongest_first(all_continuing)) }
+fn Order.weakest(self) -> Choice { @first_of(@strongest_first(all_continuing).reversed()) }
 
 fn tied(proposal: Position, rivals: [Position], settled_by: Tiebreak) -> Choice {
   Choice { proposal, ties: [Tie { rivals: copy rivals, settled_by }] }
