@@ -216,10 +216,10 @@ pub fn count_votes(
     ballots.chairs_conflicts(election),
     election.proposals.size,
   )
-  lookahead = Lookahead(election, with_standing(ledger.standings, keeping, :nominated))
+  lookahead = Lookahead(election, withdrawn, keeping)
   places = lookahead.places
   prove keeping.size <= places <= election.places
-  rules = Rules { election, keeping, lookahead, quota: Fraction.of(usable_ballots, places + 1) }
+  rules = Rules { election, lookahead, quota: Fraction.of(usable_ballots, places + 1) }
 
   var nominees = List<Position>(), stages = List<Stage>()
   var event = Event.first_preferences
@@ -291,7 +291,7 @@ pub fn count_votes(
 }
 
 // What stays the same throughout a count.
-type Rules { election: read Election, keeping: [Position], lookahead: Lookahead, quota: Fraction }
+type Rules { election: read Election, lookahead: Lookahead, quota: Fraction }
 
 // Each event takes a proposal out of the running, and keeps a best list of nominees possible.
 fn Rules.next_event(self, stage: Stage, order: Order, nominees: [Position]) -> Event {
@@ -306,8 +306,8 @@ fn Rules.next_event(self, stage: Stage, order: Order, nominees: [Position]) -> E
     within_caps(@election, nominees + [nominee])
   }
 
-  claim if result.nominee() is some(nominee) and not @keeping.has(nominee) {
-    @has_room(nominees, nominee)
+  claim if result.nominee() is some(nominee) and not @lookahead.keeping.has(nominee) {
+    @lookahead.has_room(nominees, nominee)
   }
 
   continuing = order.strongest_first(stage.standings)
@@ -317,11 +317,7 @@ fn Rules.next_event(self, stage: Stage, order: Order, nominees: [Position]) -> E
 
   if not capped.is_empty() { return :capped(capped) }
 
-  unfit = @crowded_out(nominees, continuing)
-  blocked = harmful_among(
-    continuing,
-    @harms(with_standing(stage.standings, unfit, :out), :nominated, unfit),
-  )
+  blocked = harmful_among(continuing, @lookahead.harms(nominees, continuing, :nominated))
   if not blocked.is_empty() { return :blocked(blocked) }
 
   leader = order.first_of(continuing)
@@ -330,66 +326,7 @@ fn Rules.next_event(self, stage: Stage, order: Order, nominees: [Position]) -> E
   }
 
   if nominees.size + continuing.size == @lookahead.places { return :unopposed(leader.proposal) }
-  elimination(continuing.reversed(), order, @harms(stage.standings, :out, @keeping))
-}
-
-// The proposal fits beside the nominees and those that keep their places.
-spec fn Rules.has_room(self, nominees: [Position], proposal: Position) -> Bool {
-  seated = @keeping + newcomers(nominees, @keeping)
-  seated.size < @lookahead.places
-    and if within_caps(@election, seated) { within_caps(@election, seated + [proposal]) }
-}
-
-// Returns the candidates that don't fit beside the nominees and those that keep their places.
-fn Rules.crowded_out(self, nominees: [Position], candidates: [Position]) -> List<Position> {
-  claim every proposal in candidates {
-    result.has(proposal) or @keeping.has(proposal) or @has_room(nominees, proposal)
-  }
-
-  seated = @keeping + nominees.filter(nominee => not @keeping.has(nominee))
-  candidates.filter(
-    proposal => not @keeping.has(proposal)
-      and (seated.size >= @lookahead.places
-        or limits.full_group(@election, seated, proposal) is not none)
-  )
-}
-
-// Looks ahead only to the lists that have every kept nominee. Changing the standing of any of
-// `unseating` would unseat one, which outranks any other harm.
-fn Rules.harms(
-  self,
-  standings: [Standing],
-  new_standing: Standing,
-  unseating: [Position],
-) -> List<Harm?> {
-  claim every proposal in unseating { result.get(proposal) is some(some(_)) }
-
-  var harms = @lookahead.harms(with_standing(standings, @keeping, :nominated), new_standing)
-  for proposal in unseating { harms[proposal] = :unseats_nominee }
-  harms
-}
-
-fn with_standing(
-  standings: [Standing],
-  proposals: [Position],
-  standing: Standing,
-) -> List<Standing> {
-  claim if proposals.all_distinct(proposal => proposal)
-      and standing is :nominated
-      and every proposal in proposals { standings.get(proposal) == :continuing } {
-    result.count(each => each is :nominated) >= proposals.size
-  }
-
-  var changed = copy standings
-  for at, proposal in proposals {
-    invariant every other in 0..changed.size {
-      changed[other] == if proposals[..at].has(other) { standing } else { standings[other] }
-    }
-
-    changed[proposal] = standing
-  }
-
-  changed
+  elimination(continuing.reversed(), order, @lookahead.harms(nominees, continuing, :out))
 }
 
 // Eliminates the weakest proposal that isn't needed.

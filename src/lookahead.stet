@@ -6,12 +6,18 @@
 // flow of places, from a source through a department, a proposal and a career stage to a sink.
 // A cap limits what flows through a group, and only what exceeds its reserved places has a cost.
 // The cheapest of the largest flows then fills the most places and the most reserved ones at once.
+//
+// In a recount, some nominees keep their places. They're *seated* from the start, as any other
+// proposal is once it's nominated, and a list is only possible if it has all that are seated.
+// `Lookahead.would_unseat` is the rule that protects them.
 import graph { Network }
+import ./audit { newcomers }
 import ./election { Election, Group, Position }
 import ./ledger { Standing }
+import ./limits { within_caps }
 
 // What nominating or excluding a proposal would do to every list that's still possible. Only a
-// recount can unseat a nominee, and the count sees to that one without looking ahead.
+// recount can unseat a nominee.
 pub type Harm = costs_reserved_place | leaves_place_empty | unseats_nominee
 
 // How many places a list fills, and how many reserved ones.
@@ -19,11 +25,13 @@ pub data Filled { places: Size, reserved: Int }
 
 // The limits treat all proposals from one department at one career stage alike.
 data Cell { department: Size, career_stage: Size }  // These are positions in `groups`.
-data Occupancy { nominated: Int = 0, continuing: Int = 0 }
+data Occupancy { seated: Int = 0, continuing: Int = 0 }
 
 pub type Lookahead {
   pub readonly places: Size,  // as many of the funder's as the proposals and the caps can fill
-  groups: List<Group>,        // the departments, and then the career stages
+  pub readonly election: read Election,
+  pub readonly keeping: [Position],  // the nominees that keep their places
+  groups: List<Group>,               // the departments, and then the career stages
   cells: List<Cell>,
   cell_of: List<Size>,  // for each proposal
   network: Network,  // Each group has a reserved edge and an open one, and then each cell has one.
@@ -33,11 +41,10 @@ pub type Lookahead {
 fn source(groups: [Group]) -> Size { groups.size }
 fn sink(groups: [Group]) -> Size { groups.size + 1 }
 
-// The election has to be validated. `start` has the standings that the count begins with, but shows
-// any proposals that keep their places as nominated.
-pub fn Lookahead.new(election: Election, start: [Standing]) -> Lookahead {
-  claim result.places <= election.places
-  claim result.places >= min(election.places, start.count(standing => standing is :nominated))
+// The election has to be validated.
+pub fn Lookahead.new(election: Election, withdrawn: [Position], keeping: [Position]) -> Lookahead {
+  claim result.election == election and result.keeping == keeping
+  claim min(election.places, keeping.size) <= result.places <= election.places
 
   // An election without career stages has its proposals flow through one that has no limits.
   groups = election.departments + election.career_stages + [Group { name: "any career stage" }]
@@ -69,9 +76,11 @@ pub fn Lookahead.new(election: Election, start: [Standing]) -> Lookahead {
   for cell in cells { edges.push((cell.department, cell.career_stage)) }
   network = Network.from_edges(groups.size + 2, edges) else panic("every edge joins two nodes")
 
+  continuing = List<Position>.filled_by(cell_of.size, at => at).filter(at => not withdrawn.has(at))
+
   // With a place for every proposal, only the caps keep any off the list.
-  unlimited = Lookahead { places: cell_of.size, groups, cells, cell_of, network }
-  most = unlimited.best(start).places
+  unlimited = Lookahead { places: cell_of.size, election, keeping, groups, cells, cell_of, network }
+  most = unlimited.best(unlimited.occupancy(keeping, continuing)).places
   Lookahead { ..unlimited, places: min(election.places, most) }
 }
 
@@ -79,28 +88,63 @@ fn position_of(groups: [Group], name: Str) -> Size {
   groups.find_where(group => group.name == name) else panic("a validated proposal's groups exist")
 }
 
-// What the best list fills, of those that have every nominee and no proposal that's out.
-fn Lookahead.best(self, standings: [Standing]) -> Filled { @best_from(@occupancy(standings)) }
-
-// Returns, for each continuing proposal, the harm of giving it the new standing. A harmless change
-// has none, and so does a proposal that isn't continuing. To ask about nominating, first exclude
-// every proposal that's in a full group.
-pub fn Lookahead.harms(self, standings: [Standing], new_standing: Standing) -> List<Harm?> {
+// Returns, for each proposal, the harm of giving it the new standing. A harmless change has none,
+// and so does a proposal that isn't continuing. To ask about nominating, first exclude every
+// proposal whose group the nominees have filled.
+pub fn Lookahead.harms(
+  self,
+  nominees: [Position],
+  continuing: [Position],
+  new_standing: Standing,
+) -> List<Harm?> {
   require new_standing is not :continuing
 
-  now = @occupancy(standings)
-  best = @best_from(now)
-  by_cell = List<Harm?>.filled_by(@cells.size, cell => {
-    if now[cell].continuing == 0 { return none }
-    var changed = copy now
-    changed[cell].continuing -= 1
-    if new_standing is :nominated { changed[cell].nominated += 1 }
-    harm_between(best, @best_from(changed))
-  })
+  // Nominating a proposal is only harmless if it keeps its place, or fits beside those that do.
+  claim every proposal in continuing {
+    if new_standing is :nominated and result[proposal] is none and not @keeping.has(proposal) {
+      @has_room(nominees, proposal)
+    }
+  }
 
-  List<Harm?>.filled_by(standings.size, proposal => {
-    if standings[proposal] is :continuing { by_cell[@cell_of[proposal]] } else { none }
-  })
+  seated = @keeping + nominees.filter(nominee => not @keeping.has(nominee))
+  now = @occupancy(seated, continuing)
+  best = @best(now)
+  var harms = List<Harm?>.filled(@cell_of.size, none), by_cell = Map<Size, Harm?>()
+  for proposal in continuing {
+    cell = @cell_of[proposal]
+    harms[proposal] = if @would_unseat(seated, proposal, new_standing) {
+      :unseats_nominee
+    } else if @keeping.has(proposal) {
+      none  // It keeps its place, so every possible list has it already.
+    } else {
+      by_cell.get_or_insert_by(
+        cell,
+        () => harm_between(best, @best(with_change(now, cell, new_standing))),
+      )
+    }
+  }
+
+  harms
+}
+
+// A nominee that keeps its place can't be excluded, and no other proposal can be nominated unless
+// it fits beside all that are seated.
+fn Lookahead.would_unseat(
+  self,
+  seated: [Position],
+  proposal: Position,
+  new_standing: Standing,
+) -> Bool {
+  if @keeping.has(proposal) { return new_standing is :out }
+  new_standing is :nominated
+    and (seated.size >= @places or limits.full_group(@election, seated, proposal) is not none)
+}
+
+// The proposal fits beside the nominees and those that keep their places.
+pub spec fn Lookahead.has_room(self, nominees: [Position], proposal: Position) -> Bool {
+  seated = @keeping + newcomers(nominees, @keeping)
+  seated.size < @places
+    and if within_caps(@election, seated) { within_caps(@election, seated + [proposal]) }
 }
 
 fn harm_between(before: Filled, after: Filled) -> Harm? {
@@ -108,30 +152,34 @@ fn harm_between(before: Filled, after: Filled) -> Harm? {
   if after.places < before.places { :leaves_place_empty } else { none }
 }
 
-fn Lookahead.occupancy(self, standings: [Standing]) -> List<Occupancy> {
-  claim result.sum(cell => cell.nominated) == standings.count(standing => standing is :nominated)
+fn Lookahead.occupancy(self, seated: [Position], continuing: [Position]) -> List<Occupancy> {
+  claim result.sum(cell => cell.seated) == seated.size
 
   var cells = List.filled(@cells.size, Occupancy {})
-  for proposal, standing in standings {
-    edit cell = cells[@cell_of[proposal]]
-    match standing {
-      :continuing => cell.continuing += 1
-      :nominated => cell.nominated += 1
-      :out => {}
-    }
+  for proposal in seated { cells[@cell_of[proposal]].seated += 1 }
+  for proposal in continuing {
+    if not @keeping.has(proposal) { cells[@cell_of[proposal]].continuing += 1 }
   }
 
   cells
 }
 
-// Only the places that the nominees haven't taken flow through the network.
-fn Lookahead.best_from(self, occupancy: [Occupancy]) -> Filled {
-  claim result.places >= occupancy.sum(cell => cell.nominated)
+// The occupancy once one of this cell's continuing proposals has the new standing.
+fn with_change(now: [Occupancy], cell: Size, new_standing: Standing) -> List<Occupancy> {
+  var changed = copy now
+  changed[cell].continuing -= 1
+  if new_standing is :nominated { changed[cell].seated += 1 }
+  changed
+}
+
+// What the best possible list fills. Only the places that aren't taken flow through the network.
+fn Lookahead.best(self, occupancy: [Occupancy]) -> Filled {
+  claim result.places >= occupancy.sum(cell => cell.seated)
 
   var taken = List.filled(@groups.size, 0)
   for at, cell in @cells {
-    taken[cell.department] += occupancy[at].nominated
-    taken[cell.career_stage] += occupancy[at].nominated
+    taken[cell.department] += occupancy[at].seated
+    taken[cell.career_stage] += occupancy[at].seated
   }
 
   var capacities = List<u32>(), costs = List<u32>()
@@ -147,14 +195,13 @@ fn Lookahead.best_from(self, occupancy: [Occupancy]) -> Filled {
     costs.push(0)
   }
 
-  nominated = occupancy.sum(cell => cell.nominated)
-  flow =
-    @network.min_cost_flow(source(@groups), sink(@groups), capacities, costs, @places - nominated)
+  seated = occupancy.sum(cell => cell.seated)
+  flow = @network.min_cost_flow(source(@groups), sink(@groups), capacities, costs, @places - seated)
 
   var reserved = 0
   for at, group in @groups {
     reserved += min(group.reserved, taken[at]) + flow.edge_flows[2 * at]
   }
 
-  Filled { places: nominated + Size(flow.total), reserved }
+  Filled { places: seated + Size(flow.total), reserved }
 }

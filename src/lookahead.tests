@@ -1,15 +1,16 @@
 import ./samples { election_of }
 
-fn all_continuing(election: Election) -> List<Standing> {
-  List.filled(election.proposals.size, Standing.continuing)
+fn all_proposals(election: Election) -> List<Position> {
+  List<Position>.filled_by(election.proposals.size, at => at)
 }
 
-fn lookahead_of(election: Election) -> Lookahead { Lookahead(election, all_continuing(election)) }
+fn best_of(election: Election) -> Filled {
+  lookahead = Lookahead(election, [], [])
+  lookahead.best(lookahead.occupancy([], all_proposals(election)))
+}
 
-fn best_of(election: Election) -> Filled { lookahead_of(election).best(all_continuing(election)) }
-
-fn harms_of(election: Election, new_standing: Standing) -> List<Harm?> {
-  lookahead_of(election).harms(all_continuing(election), new_standing)
+fn harms_of(election: Election, new_standing: Standing, keeping: [Position] = []) -> List<Harm?> {
+  Lookahead(election, [], keeping).harms([], all_proposals(election), new_standing)
 }
 
 test "the only early-career proposal is needed, and so is its department's last place" {
@@ -37,12 +38,10 @@ test "when only one of two reserved places can be filled, either will do" {
 }
 
 test "a nominee fills its group's reserved place, and frees the others" {
-  lookahead =
-    lookahead_of(election_of(2, ["A law", "B law", "C art", "D art"], [], reserved: [("law", 1)]))
-  expect lookahead.harms([:continuing, :continuing, :nominated, :continuing], :nominated)
-    == [none, none, none, :costs_reserved_place]
-  expect lookahead.harms([:nominated, :continuing, :continuing, :continuing], :nominated)
-    == [none, none, none, none]
+  election = election_of(2, ["A law", "B law", "C art", "D art"], [], reserved: [("law", 1)])
+  lookahead = Lookahead(election, [], [])
+  expect lookahead.harms([2], [0, 1, 3], :nominated) == [none, none, none, :costs_reserved_place]
+  expect lookahead.harms([0], [1, 2, 3], :nominated) == [none, none, none, none]
 }
 
 test "a cap wins over a larger reservation, and limits may be as large as they like" {
@@ -55,4 +54,10 @@ test "a cap wins over a larger reservation, and limits may be as large as they l
     reserved: [("law", most), ("art", most)],
   )
   expect best_of(election) == Filled { places: 2, reserved: 2 }
+}
+
+test "a kept nominee can't be excluded, or lose its department's only place" {
+  election = election_of(2, ["A law", "B law", "C art", "D art"], [], caps: [("law", 1)])
+  expect harms_of(election, :out, keeping: [0]) == [:unseats_nominee, none, none, none]
+  expect harms_of(election, :nominated, keeping: [0]) == [none, :unseats_nominee, none, none]
 }
