@@ -1,11 +1,12 @@
-// What has to be true of a published count. These are the terms of the claims on `count.run`, and
-// none of them runs.
-import ./ballots { Ranking }
-import ./count { Event, Stage, blames_full_groups, respects_conflicts }
+// What has to be true of a published count. These are the terms in which `count.run` and
+// `count.count_votes` claim that of each count, and none of them runs. The terms for withdrawals
+// are in withdrawal.stet.
+import ./ballots { Ranking, is_free_of_conflict }
+import ./count { Event, Stage }
 import ./election { Election, Position }
 import ./fraction { Fraction }
-import ./ledger { Standing, go_to_best_choices, one_vote_each }
-import ./limits { within_caps }
+import ./ledger { Standing, Tally, go_to_best_choices, one_vote_each }
+import ./limits { shuts_out, within_caps }
 
 // All that's proved of one count of these rankings, with the withdrawn proposals struck out.
 pub spec fn holds_up(
@@ -37,6 +38,23 @@ pub spec fn holds_up(
     // The limits are kept, and a cap is blamed only if it's full.
     and can_stand(election, withdrawn, nominees)
     and every stage in stages { blames_full_groups(election, nominees, stage.event) }
+}
+
+// No part of any ballot is with a proposal that its reviewer has a conflict with.
+pub spec fn respects_conflicts(election: Election, tally: Tally) -> Bool {
+  every parcel in tally.parcels {
+    parcel.ballot < election.ballots.size
+      and if parcel.holder is some(holder) {
+        is_free_of_conflict(election, election.ballots[parcel.ballot], holder)
+      }
+  }
+}
+
+// A proposal that's said to be excluded by a cap has no room beside these nominees.
+pub spec fn blames_full_groups(election: Election, nominees: [Position], event: Event) -> Bool {
+  if event is :capped(capped) {
+    every each in capped { shuts_out(election, nominees, each.by, each.proposal) }
+  }
 }
 
 // These are different proposals, none has withdrawn, and they're within the caps and the places.

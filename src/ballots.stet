@@ -1,5 +1,5 @@
 // Turns the ballots as they were cast into the rankings that are counted.
-import ./election { Ballot, Conflict, Election, Name, Position }
+import ./election { Ballot, Conflict, Election, Name, Position, Refusal }
 
 // Proposals, best first.
 pub type Ranking = List<Position>
@@ -48,7 +48,7 @@ pub spec fn has_usable_preference(election: Election) -> Bool {
 }
 
 // The ranking has the proposals with these ids, in the same order.
-spec fn has_ids(election: Election, ranking: [Position], ids: [Name]) -> Bool {
+pub spec fn has_ids(election: Election, ranking: [Position], ids: [Name]) -> Bool {
   ranking.size == ids.size and every rank, proposal in ranking {
     proposal < election.proposals.size and election.proposals[proposal].id == ids[rank]
   }
@@ -96,6 +96,18 @@ pub fn without_conflicts(election: Election) -> List<Ranking> {
   }
 
   rankings
+}
+
+// How many preferences `without_conflicts` removed, to leave these rankings.
+pub fn removed_preferences(election: Election, rankings: [Ranking]) -> Int {
+  election.ballots.sum(ballot => ballot.ranking.size) - rankings.sum(ranking => ranking.size)
+}
+
+// Refuses the election unless some ranking has a proposal that hasn't withdrawn.
+pub fn insist_on_preference(rankings: [Ranking], withdrawn: [Position]) {
+  if rankings.all(ranking => ranking.all(proposal => withdrawn.has(proposal))) {
+    fail Refusal.no_preferences
+  }
 }
 
 // Returns the casting vote of a validated election, or an empty ranking if it has none. The chair's

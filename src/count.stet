@@ -1,20 +1,19 @@
 // The count itself: `run` takes an election, and returns the nominees with every stage.
 import ./audit {
-  can_stand, holds_up, is_open, is_start, is_unbroken, makes_progress, newcomers, nominated_in,
-  shows_nominees, takes_effect, undecided, winners_keep_quota,
+  blames_full_groups, can_stand, holds_up, is_open, is_start, is_unbroken, makes_progress,
+  newcomers, nominated_in, respects_conflicts, shows_nominees, takes_effect, undecided,
+  winners_keep_quota,
 }
-import ./ballots {
-  Ranking, are_free_of_conflict, has_usable_preference, is_free_of_conflict, is_ranked,
-}
-import ./election { Election, Position, Refusal }
+import ./ballots { Ranking, are_free_of_conflict, has_usable_preference, is_ranked }
+import ./election { Election, Position }
 import ./fraction { Fraction }
 import ./ledger { Ledger, Standing, Tally, go_to_best_choices, one_vote_each, would_leave }
-import ./limits { FullGroup, Shortfall, lists_shortfalls, shuts_out, within_caps }
+import ./limits { FullGroup, Shortfall, lists_shortfalls, within_caps }
 import ./lookahead { Harm, Lookahead }
 import ./order { Choice, Order }
 import ./withdrawal {
   Alternate, Withdrawal, alternates_for, are_as_listed, brought_in, has_withdrawn, nominees_after,
-  proposals_of, take_turns, withdraw,
+  proposals_of, take_turns,
 }
 
 // The first three fields describe the list after every withdrawal. The quota and the stages are the
@@ -43,23 +42,6 @@ pub type Event =
 
 pub data Capped { proposal: Position, by: FullGroup }
 pub data Harmful { proposal: Position, harm: Harm }
-
-// No part of any ballot is with a proposal that its reviewer has a conflict with.
-pub spec fn respects_conflicts(election: Election, tally: Tally) -> Bool {
-  every parcel in tally.parcels {
-    parcel.ballot < election.ballots.size
-      and if parcel.holder is some(holder) {
-        is_free_of_conflict(election, election.ballots[parcel.ballot], holder)
-      }
-  }
-}
-
-// A proposal that's said to be excluded by a cap has no room beside these nominees.
-pub spec fn blames_full_groups(election: Election, nominees: [Position], event: Event) -> Bool {
-  if event is :capped(capped) {
-    every each in capped { shuts_out(election, nominees, each.by, each.proposal) }
-  }
-}
 
 // Fails with a Refusal if the election can't be counted. Alternates take a recount for each
 // nominee.
@@ -129,58 +111,29 @@ pub fn run(election: Election, with_alternates: Bool = false) -> Outcome {
 
   election.validate()
   rankings = ballots.without_conflicts(election)
-  var withdrawn = election.withdrawn_before_count.map(id => election.position_of(id))
-  proof ballots.keeps_usable(election, rankings, withdrawn)
-  if rankings.all(ranking => ranking.all(proposal => withdrawn.has(proposal))) {
-    fail Refusal.no_preferences
+  struck = election.withdrawn_before_count.map(id => election.position_of(id))
+  proof ballots.keeps_usable(election, rankings, struck)
+  ballots.insist_on_preference(rankings, struck)
+
+  first = count_votes(election, rankings, struck, [])
+  final = withdrawal.play_out(election, rankings, struck, first.nominees)
+  alternates = if with_alternates {
+    alternates_for(election, rankings, final.withdrawn, final.nominees)
+  } else {
+    []
   }
 
-  first = count_votes(election, rankings, withdrawn, [])
-  spec first_nominees = first.nominees
-  var nominees = first.nominees
-  var withdrawals = withdrawn.map(proposal => Withdrawal { proposal, effect: :before_count })
-  spec before = withdrawn
-  for at, id in election.withdrawn_after_count {
-    invariant withdrawn == proposals_of(withdrawals)
-    invariant withdrawals.size == before.size + at and withdrawn[..before.size] == before
-    invariant every turn, each in withdrawals {
-      election.proposals.get(each.proposal) is some(proposal)
-        and proposal.id == (election.withdrawn_before_count + election.withdrawn_after_count)[turn]
-    }
-
-    invariant can_stand(election, withdrawn, nominees)
-    invariant nominees == nominees_after(first_nominees, withdrawals)
-    invariant every nominee in first_nominees + withdrawals.flat_map(each => brought_in(each)) {
-      nominees.has(nominee) or withdrawn.has(nominee)
-    }
-
-    proposal = election.position_of(id)
-    next = withdraw(election, rankings, withdrawn, nominees, proposal)
-    nominees = nominees.filter(nominee => nominee != proposal) + next.replacements()
-    withdrawn.push(proposal)
-    withdrawals.push(next)
-  }
-
-  prove identical(proposals_of(withdrawals[..election.withdrawn_before_count.size]), before)
-  proof withdrawal.names_the_withdrawn(election, withdrawals)
-  removed_preferences =
-    election.ballots.sum(ballot => ballot.ranking.size) - rankings.sum(ranking => ranking.size)
-  shortfalls = limits.shortfalls(election, nominees)
+  proof withdrawal.names_the_withdrawn(election, final.withdrawals)
   proof ballots.keeps_ranked(election, rankings)
-  unranked = ballots.unranked_among(nominees, rankings)
   Outcome {
-    nominees,
-    shortfalls,
-    unranked,
+    nominees: final.nominees,
+    shortfalls: limits.shortfalls(election, final.nominees),
+    unranked: ballots.unranked_among(final.nominees, rankings),
     quota: first.quota,
-    removed_preferences,
+    removed_preferences: ballots.removed_preferences(election, rankings),
     stages: first.stages,
-    withdrawals,
-    alternates: if with_alternates {
-      alternates_for(election, rankings, withdrawn, nominees)
-    } else {
-      []
-    },
+    withdrawals: final.withdrawals,
+    alternates,
   }
 }
 

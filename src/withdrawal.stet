@@ -1,7 +1,7 @@
 // What happens when a proposal pulls out. A nominee is replaced by a recount, in which the other
 // nominees keep their places.
 import ./audit { can_stand, holds_up, newcomers, nominated_in }
-import ./ballots { Ranking, are_free_of_conflict }
+import ./ballots { Ranking, are_free_of_conflict, has_ids }
 import ./count { Stage, count_votes }
 import ./election { Election, Position }
 import ./fraction { Fraction }
@@ -24,6 +24,13 @@ pub data Recount {
 
 // Who would come in if this nominee withdrew next. The list is empty if nobody would.
 pub data Alternate { nominee: Position, replacements: List<Position> }
+
+// How things stand once every withdrawal has taken effect.
+pub data FinalList {
+  nominees: List<Position>,
+  withdrawn: List<Position>,
+  withdrawals: List<Withdrawal>,
+}
 
 pub spec fn proposals_of(withdrawals: [Withdrawal]) -> [Position] {
   withdrawals.map(each => each.proposal)
@@ -130,8 +137,56 @@ pub fn Withdrawal.replacements(self) -> List<Position> {
   if @effect is :replaced(recount) { recount.replacements } else { [] }
 }
 
+// Takes a validated election's withdrawals one at a time. `before` has those that withdrew before
+// the count, and `first` has that count's nominees.
+pub fn play_out(
+  election: Election,
+  rankings: [Ranking],
+  before: [Position],
+  first: [Position],
+) -> FinalList {
+  proved require has_ids(election, before, election.withdrawn_before_count)
+  proved require are_free_of_conflict(election, rankings), can_stand(election, before, first)
+  claim are_as_listed(election, result.withdrawals)
+  claim result.withdrawn == proposals_of(result.withdrawals)
+  claim identical(proposals_of(result.withdrawals[..before.size]), before)
+  claim take_turns(election, rankings, first, result.withdrawals)
+  claim result.nominees == nominees_after(first, result.withdrawals)
+  claim can_stand(election, result.withdrawn, result.nominees)
+
+  // A nominee loses its place only by withdrawing.
+  claim every nominee in first + result.withdrawals.flat_map(each => brought_in(each)) {
+    result.nominees.has(nominee) or result.withdrawn.has(nominee)
+  }
+
+  var nominees = copy first, withdrawn = copy before
+  var withdrawals = before.map(proposal => Withdrawal { proposal, effect: :before_count })
+  for at, id in election.withdrawn_after_count {
+    invariant withdrawn == proposals_of(withdrawals)
+    invariant withdrawals.size == before.size + at and withdrawn[..before.size] == before
+    invariant every turn, each in withdrawals {
+      election.proposals.get(each.proposal) is some(proposal)
+        and proposal.id == (election.withdrawn_before_count + election.withdrawn_after_count)[turn]
+    }
+
+    invariant can_stand(election, withdrawn, nominees)
+    invariant nominees == nominees_after(first, withdrawals)
+    invariant every nominee in first + withdrawals.flat_map(each => brought_in(each)) {
+      nominees.has(nominee) or withdrawn.has(nominee)
+    }
+
+    proposal = election.position_of(id)
+    next = withdraw(election, rankings, withdrawn, nominees, proposal)
+    nominees = nominees.filter(nominee => nominee != proposal) + next.replacements()
+    withdrawn.push(proposal)
+    withdrawals.push(next)
+  }
+
+  FinalList { nominees, withdrawn, withdrawals }
+}
+
 // Works out what happens if the proposal withdraws after the count, and after the `earlier` ones.
-pub fn withdraw(
+fn withdraw(
   election: Election,
   rankings: [Ranking],
   earlier: [Position],
