@@ -150,8 +150,7 @@ pub spec fn Election.is_sound(self) -> Bool {
     and if @casting_vote is some(vote) { @admits_ballot(vote) }
 }
 
-// Checks the names, the ballots, the withdrawals and the casting vote, and fails with the first
-// Refusal that it finds.
+// Checks each part of the election in turn, and fails with the first Refusal that it finds.
 pub fn Election.validate(self) fails Refusal {
   claim succeeds == @is_sound()
 
@@ -163,80 +162,80 @@ pub fn Election.validate(self) fails Refusal {
   prove @declares_names_once()
   prove every id: Name { proposals.names.has(id) == @has_proposal(id) }
 
-  for at, proposal in @proposals {
-    invariant every earlier in @proposals[..at] { @admits_proposal(earlier) }
-
-    named_by = "the proposal \"{proposal.id}\""
-    departments.insist_on(proposal.department, named_by)
-    if proposal.career_stage is some(stage) {
-      career_stages.insist_on(stage, named_by)
-    } else if not @career_stages.is_empty() {
-      fail Refusal.no_career_stage(proposal.id)
-    }
-  }
-
-  for conflict in @conflicts {
-    reviewers.insist_on(conflict.reviewer, "a conflict")
-    proposals.insist_on(conflict.proposal, "a conflict")
-  }
-
-  prove every conflict in @conflicts {
-    @reviewers.has(conflict.reviewer) and @has_proposal(conflict.proposal)
-  }
-
-  var voters = Set<Text>()
-  for at, ballot in @ballots {
-    invariant every earlier in @ballots[..at] { @admits_ballot(earlier) }
-    invariant @ballots[..at].all_distinct(earlier => earlier.reviewer)
-    invariant every earlier in 0..at { voters.has(@ballots[earlier].reviewer) }
-    invariant every voter in voters {
-      any earlier in 0..at { @ballots[earlier].reviewer == voter }
-    }
-
-    reviewers.insist_on(ballot.reviewer, "a ballot")
-    if not voters.add(ballot.reviewer) { fail Refusal.voted_twice(ballot.reviewer) }
-
-    named_by = "the ballot of \"{ballot.reviewer}\""
-    var ranked = Set<Text>()
-    for rank, id in ballot.ranking {
-      invariant ballot.ranking[..rank].all_distinct(earlier => earlier)
-      invariant every earlier in 0..rank {
-        ranked.has(ballot.ranking[earlier]) and @has_proposal(ballot.ranking[earlier])
-      }
-
-      invariant every seen in ranked {
-        any earlier in 0..rank { ballot.ranking[earlier] == seen }
-      }
-
-      proposals.insist_on(id, named_by)
-      if not ranked.add(id) { fail Refusal.ranked_twice(ballot.reviewer, id) }
-    }
-  }
-
+  check_proposals(@proposals, departments, career_stages)
+  check_conflicts(@conflicts, reviewers, proposals)
+  check_ballots(@ballots, reviewers, proposals)
   check_withdrawals(@withdrawn_before_count + @withdrawn_after_count, proposals)
   if @casting_vote is some(vote) { check_casting_vote(vote, reviewers, proposals) }
 }
 
-fn check_withdrawals(ids: [Name], proposals: Declared) {
-  claim succeeds == (ids.all_distinct(id => id) and every id in ids { proposals.names.has(id) })
+fn check_proposals(proposals: [Proposal], departments: Declared, career_stages: Declared) {
+  claim succeeds == every proposal in proposals {
+    departments.names.has(proposal.department)
+      and if proposal.career_stage is some(stage) {
+        career_stages.names.has(stage)
+      } else {
+        career_stages.names.size == 0
+      }
+  }
 
-  for at, id in ids {
-    proposals.insist_on(id, "a withdrawal")
-    if ids[..at].has(id) { fail Refusal.withdrawn_twice(id) }
+  for proposal in proposals {
+    named_by = "the proposal \"{proposal.id}\""
+    departments.insist_on(proposal.department, named_by)
+    if proposal.career_stage is some(stage) {
+      career_stages.insist_on(stage, named_by)
+    } else if not career_stages.names.is_empty() {
+      fail Refusal.no_career_stage(proposal.id)
+    }
   }
 }
 
-fn check_casting_vote(vote: Ballot, reviewers: Declared, proposals: Declared) {
-  claim succeeds
-    == (reviewers.names.has(vote.reviewer)
-      and vote.ranking.all_distinct(id => id)
-      and every id in vote.ranking { proposals.names.has(id) })
-
-  reviewers.insist_on(vote.reviewer, "the casting vote")
-  for rank, id in vote.ranking {
-    proposals.insist_on(id, "the casting vote")
-    if vote.ranking[..rank].has(id) { fail Refusal.casting_vote_ranks_twice(id) }
+fn check_conflicts(conflicts: [Conflict], reviewers: Declared, proposals: Declared) {
+  claim succeeds == every conflict in conflicts {
+    reviewers.names.has(conflict.reviewer) and proposals.names.has(conflict.proposal)
   }
+
+  for conflict in conflicts {
+    reviewers.insist_on(conflict.reviewer, "a conflict")
+    proposals.insist_on(conflict.proposal, "a conflict")
+  }
+}
+
+fn check_ballots(ballots: [Ballot], reviewers: Declared, proposals: Declared) {
+  claim succeeds
+    == (ballots.all_distinct(ballot => ballot.reviewer) and every ballot in ballots {
+      reviewers.names.has(ballot.reviewer) and proposals.has_each_once(ballot.ranking)
+    })
+
+  var voters = Set<Text>()
+  for at, ballot in ballots {
+    invariant ballots[..at].all_distinct(earlier => earlier.reviewer)
+    invariant every earlier in 0..at { voters.has(ballots[earlier].reviewer) }
+    invariant every voter in voters {
+      any earlier in 0..at { ballots[earlier].reviewer == voter }
+    }
+
+    reviewers.insist_on(ballot.reviewer, "a ballot")
+    if not voters.add(ballot.reviewer) { fail Refusal.voted_twice(ballot.reviewer) }
+    proposals.insist_on_each_once(
+      ballot.ranking,
+      "the ballot of \"{ballot.reviewer}\"",
+      id => :ranked_twice(ballot.reviewer, id),
+    )
+  }
+}
+
+fn check_withdrawals(ids: [Name], proposals: Declared) {
+  proposals.insist_on_each_once(ids, "a withdrawal", id => :withdrawn_twice(id))
+}
+
+fn check_casting_vote(vote: Ballot, reviewers: Declared, proposals: Declared) {
+  reviewers.insist_on(vote.reviewer, "the casting vote")
+  proposals.insist_on_each_once(
+    vote.ranking,
+    "the casting vote",
+    id => :casting_vote_ranks_twice(id),
+  )
 }
 
 type Declared { subject: Subject, names: Set<Text> }
@@ -244,6 +243,7 @@ type Declared { subject: Subject, names: Set<Text> }
 // Names with the same appearance count as one name declared twice.
 fn declare(subject: Subject, names: [Name]) -> Declared {
   claim succeeds == are_distinct(names)
+  claim if succeeds { (result.names.size == 0) == (names.size == 0) }
   claim if succeeds {
     every name: Text { result.names.has(name) == names.any(each => each == name) }
   }
@@ -265,4 +265,25 @@ fn declare(subject: Subject, names: [Name]) -> Declared {
 
 fn Declared.insist_on(self, name: Str, named_by: Str) {
   if not @names.has(name) { fail Refusal.undeclared(@subject, name, named_by) }
+}
+
+// Fails at the first name that isn't declared, or with `twice` at the first that's repeated.
+fn Declared.insist_on_each_once(self, names: [Name], named_by: Str, twice: fn(Name) -> Refusal) {
+  claim succeeds == @has_each_once(names)
+
+  var seen = Set<Text>()
+  for at, name in names {
+    invariant names[..at].all_distinct(earlier => earlier)
+    invariant every earlier in 0..at { seen.has(names[earlier]) and @names.has(names[earlier]) }
+    invariant every each in seen {
+      any earlier in 0..at { names[earlier] == each }
+    }
+
+    @insist_on(name, named_by)
+    if not seen.add(name) { fail twice(name) }
+  }
+}
+
+spec fn Declared.has_each_once(self, names: [Name]) -> Bool {
+  names.all_distinct(name => name) and every name in names { @names.has(name) }
 }
