@@ -109,6 +109,10 @@ pub fn Order.strongest_first(self, standings: [Standing]) -> List<Position> {
     proposal < @by_ballots.size and standings.get(proposal) == :continuing
   }
 
+  claim every proposal in 0..@by_ballots.size {
+    if standings.get(proposal) == :continuing { result.has(proposal) }
+  }
+
   // No rule ever overrules one that comes before it.
   claim every later, b in result {
     every earlier in 0..later { @is_stronger(result[earlier], b) }
