@@ -34,8 +34,10 @@ pub type Lookahead {
   groups: List<Group>,               // the departments, and then the career stages
   cells: List<Cell>,
   cell_of: List<Size>,  // for each proposal
+  is_kept: List<Bool>,  // for each proposal, so that `keeping` needn't be searched
   network: Network,  // Each group has a reserved edge and an open one, and then each cell has one.
 }
+  claim every proposal, is_kept in @is_kept { is_kept == @keeping.has(proposal) }
 
 // Each group's node is its position. The source and the sink come after those.
 fn source(groups: [Group]) -> Size { groups.size }
@@ -76,10 +78,21 @@ pub fn Lookahead.new(election: Election, withdrawn: [Position], keeping: [Positi
   for cell in cells { edges.push((cell.department, cell.career_stage)) }
   network = Network.from_edges(groups.size + 2, edges) else panic("every edge joins two nodes")
 
+  is_kept = List.filled_by(cell_of.size, at => keeping.has(at))
   continuing = List<Position>.filled_by(cell_of.size, at => at).filter(at => not withdrawn.has(at))
 
   // With a place for every proposal, only the caps keep any off the list.
-  unlimited = Lookahead { places: cell_of.size, election, keeping, groups, cells, cell_of, network }
+  unlimited = Lookahead {
+    places: cell_of.size,
+    election,
+    keeping,
+    groups,
+    cells,
+    cell_of,
+    is_kept,
+    network,
+  }
+
   most = unlimited.best(unlimited.occupancy(keeping, continuing)).places
   Lookahead { ..unlimited, places: min(election.places, most) }
 }
@@ -109,18 +122,18 @@ pub fn Lookahead.harms(
   seated = @keeping + nominees.filter(nominee => not @keeping.has(nominee))
   now = @occupancy(seated, continuing)
   best = @best(now)
-  var harms = List<Harm?>.filled(@cell_of.size, none), by_cell = Map<Size, Harm?>()
+  var harms = List<Harm?>.filled(@cell_of.size, none)
+  var by_cell = List<Filled?>.filled(@cells.size, none)  // the best after the change, once known
   for proposal in continuing {
-    cell = @cell_of[proposal]
     harms[proposal] = if @would_unseat(seated, proposal, new_standing) {
       :unseats_nominee
-    } else if @keeping.has(proposal) {
+    } else if @is_kept[proposal] {
       none  // It keeps its place, so every possible list has it already.
     } else {
-      by_cell.get_or_insert_by(
-        cell,
-        () => harm_between(best, @best(with_change(now, cell, new_standing))),
-      )
+      cell = @cell_of[proposal]
+      after = by_cell[cell] else @best(with_change(now, cell, new_standing))
+      by_cell[cell] = after
+      harm_between(best, after)
     }
   }
 
@@ -135,7 +148,7 @@ fn Lookahead.would_unseat(
   proposal: Position,
   new_standing: Standing,
 ) -> Bool {
-  if @keeping.has(proposal) { return new_standing is :out }
+  if @is_kept[proposal] { return new_standing is :out }
   new_standing is :nominated
     and (seated.size >= @places or limits.full_group(@election, seated, proposal) is not none)
 }
@@ -158,7 +171,7 @@ fn Lookahead.occupancy(self, seated: [Position], continuing: [Position]) -> List
   var cells = List.filled(@cells.size, Occupancy {})
   for proposal in seated { cells[@cell_of[proposal]].seated += 1 }
   for proposal in continuing {
-    if not @keeping.has(proposal) { cells[@cell_of[proposal]].continuing += 1 }
+    if not @is_kept[proposal] { cells[@cell_of[proposal]].continuing += 1 }
   }
 
   cells

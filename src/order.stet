@@ -121,6 +121,13 @@ pub fn Order.strongest_first(self, standings: [Standing]) -> List<Position> {
   var sorted = List<Position>.filled_by(@by_ballots.size, proposal => proposal)
   sorted.retain(proposal => standings[proposal] is :continuing)
   sorted.sort_with((a, b) => @goes_before(a, b))
+
+  // These steps keep the proof quick.
+  prove sorted.all_distinct(proposal => proposal)
+  prove every later, b in sorted {
+    every earlier in 0..later { @goes_before(sorted[earlier], b) }
+  }
+
   sorted
 }
 
@@ -134,7 +141,7 @@ fn Order.goes_before(self, a: Position, b: Position) -> Bool {
 
 // The two proposals have to be in one tie.
 fn Order.casting_vote_separates(self, a: Position, b: Position) -> Bool {
-  not @stands_aside[a] and @casting_ranks[a] != @casting_ranks[b]
+  @casting_ranks[a] != @casting_ranks[b] and not @stands_aside[a]
 }
 
 // Chooses the first of the candidates, which are in this order or in its reverse.
