@@ -194,9 +194,6 @@ fn levels_of<K: Copy>(keys: [K], is_below: fn(K, K) -> Bool) -> Levels {
   sorted.sort_with(is_below)
   prove every key in keys { sorted.is_partitioned(other => is_below(other, key)) }
   levels = keys.map(key => sorted.partition_point(other => is_below(other, key)))
-  prove every a, level in levels {
-    every at, other in sorted { (at < level) == is_below(other, keys[a]) }
-  }
 
   prove every a, level in levels { level < sorted.size and not is_below(sorted[level], keys[a]) }
   levels

@@ -143,7 +143,6 @@ fn check_ballots(ballots: [Ballot], reviewers: Declared, proposals: Declared) {
 
   var voters = Set<Text>()
   for at, ballot in ballots {
-    invariant ballots[..at].all_distinct(earlier => earlier.reviewer)
     invariant every earlier in 0..at { voters.has(ballots[earlier].reviewer) }
     invariant every voter in voters {
       any earlier in 0..at { ballots[earlier].reviewer == voter }

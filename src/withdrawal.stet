@@ -171,6 +171,8 @@ pub fn play_out(
 
     invariant can_stand(election, withdrawn, nominees)
     invariant nominees == nominees_after(first, withdrawals)
+
+    // Each proposal that has had a place still has it, unless it has withdrawn.
     invariant every nominee in first + withdrawals.flat_map(each => brought_in(each)) {
       nominees.has(nominee) or withdrawn.has(nominee)
     }
