@@ -1,32 +1,21 @@
 # nominate
 
-Fills a funder's few nomination places from a committee's ranked ballots, by single transferable
-vote, with caps, reserved places and reviewers' conflicts of interest. It's a library in Stet, with
-a small command that drives it.
+A funder will accept only a few proposals from a university, and many more teams want to apply. This
+program chooses the nominees from a committee's ranked ballots, and prints every stage of the count
+so that anyone can check it.
 
-    stet build
-    tmp/main examples/nineteen-teams.json
+It counts by single transferable vote. Each reviewer has one vote, which moves to their later
+choices when a favorite is eliminated or has votes to spare. A department or a career stage can have
+a cap on its places, or have places reserved for it. A reviewer's vote never goes to a proposal that
+they have a conflict of interest with.
 
-That prints the nominees, any place that couldn't be filled, and every stage of the count. It names
-no reviewer, though the totals of a small committee can give a vote away. Give `-` to read standard
-input. It exits with 0 after a count, even if a place is unfilled, with 1 if the election is
-refused, with 2 for a wrong command line or an unreadable file, and with 3 if the report couldn't be
-written.
+It's a library in Stet, with a small command that drives it.
 
-The report says how many conflicts of interest were declared. It's the same whether or not a
-reviewer ranked a proposal that they have a conflict with, and wherever they ranked it.
+## Running a count
 
-A proposal can be nominated though no reviewer who may vote for it ranked it, as when a reserved
-place needs it. The report flags each one below the nominees:
-
-    Unranked: D is nominated, though no ballot has a usable preference for it.
-
-Outside the tables, an id that has a comma is put in double quotes, as in `replaced by "Lee, Wu"`.
-The name of a department or a career stage never is. **A double quote in an id is neither escaped
-nor refused,** so two proposals called `"Lee` and `Wu"` are listed just as the one id `Lee, Wu` is.
-The direction marks U+200E, U+200F and U+061C are left out of the whole report.
-
-## The election
+Describe the election in JSON. In this one, three proposals compete for two places. Physics may have
+only one of them, one is reserved for an early-career team, and Ann has a conflict with A. Save it
+as `election.json` in the project's folder:
 
 ```json
 {
@@ -36,30 +25,127 @@ The direction marks U+200E, U+200F and U+061C are left out of the whole report.
   "proposals": [
     {"id": "A", "title": "Cold atoms", "department": "Physics", "career_stage": "senior"},
     {"id": "B", "title": "Quiet qubits", "department": "Physics", "career_stage": "early"},
-    {"id": "C", "title": "Old ports", "department": "History", "career_stage": "senior"}
+    {"id": "C", "title": "Old ports", "department": "History", "career_stage": "early"}
   ],
-  "reviewers": ["Ann", "Bo"],
+  "reviewers": ["Ann", "Bo", "Cy", "Di"],
   "conflicts": [{"reviewer": "Ann", "proposal": "A"}],
   "ballots": [
-    {"reviewer": "Ann", "ranking": ["A", "C", "B"]},
-    {"reviewer": "Bo", "ranking": ["A", "B"]}
+    {"reviewer": "Ann", "ranking": ["A", "B", "C"]},
+    {"reviewer": "Bo", "ranking": ["A", "B", "C"]},
+    {"reviewer": "Cy", "ranking": ["A", "C"]},
+    {"reviewer": "Di", "ranking": ["C"]}
   ]
 }
 ```
 
+Then build the program and run it:
+
+```sh
+stet build
+tmp/main election.json
+```
+
+The count prints the nominees first, and then how they were chosen:
+
+```text
+Nominees: 2 for 2 places
+  A  Cold atoms  Physics  senior
+  C  Old ports   History  early
+
+Ballots cast: 4
+Conflicts of interest declared: 1
+Quota to exceed: 1 1/3
+
+Stage 1. First preferences.
+  A  2.000
+  B  1.000
+  C  1.000
+  Active 4 + retained 0 + exhausted 0 = 4
+
+Stage 2. A exceeds the quota and is nominated, passing on 1/3 of its votes.
+  A  1.333  was 2.000  nominated  exactly 1 1/3
+  B  1.333  was 1.000             exactly 1 1/3
+  C  1.333  was 1.000             exactly 1 1/3
+  Active 2 2/3 + retained 1 1/3 + exhausted 0 = 4
+
+Stage 3. Excluded by a cap: B.
+  B: the department Physics is at its cap.
+  A  1.333             nominated  exactly 1 1/3
+  B  0.000  was 1.333  out
+  C  2.667  was 1.333             exactly 2 2/3
+  Active 2 2/3 + retained 1 1/3 + exhausted 0 = 4
+
+Stage 4. C exceeds the quota and is nominated, passing on 1/2 of its votes.
+  A  1.333             nominated  exactly 1 1/3
+  C  1.333  was 2.667  nominated  exactly 1 1/3
+  Active 0 + retained 2 2/3 + exhausted 1 1/3 = 4
+```
+
+Ann's vote skips A and starts with B. A has more than the *quota*, which is the number of votes that
+a winner has to exceed, so it's nominated and passes on the rest. That fills the one place that
+Physics may have, so B is excluded, and its votes take C over the quota.
+
+For an election of the real size, run `tmp/main examples/nineteen-teams.json`.
+
+Two things matter before you hold a real one. **List the proposals in an order drawn by lot,** since
+that order settles the last ties. And though the report names no reviewer, **the totals of a small
+committee can give a vote away.**
+
+## What's proved, and what's only tested
+
+These things are proved for every election that the program counts:
+
+- No vote is lost or made up. At every stage, the votes add up exactly to the ballots cast.
+- No part of a ballot ever counts for a proposal that its reviewer has a conflict with.
+- There are never more nominees than places, and no department or career stage exceeds its cap.
+- Every reserved place that isn't filled is listed in the result.
+- A nominee loses its place only by withdrawing, and no withdrawn proposal is on the final list.
+
+**That the right proposals win, and that every place is filled that could be, is only tested.** The
+tests compare the count with a separate slow model, on thousands of random elections. Reading the
+JSON and printing the report are only tested too, and no proof rules out a crash or a hang.
+
+[The last section](#more-on-the-proofs-and-tests) says more. Those before it give the fine points,
+and [NOTES.md](NOTES.md) has the remaining rules.
+
+## Writing an election
+
 Any department or career stage may have a `cap`, `reserved` places or both. Titles are optional, and
-so are career stages, but if any is declared then every proposal needs one. Each name has to be
-declared and spelled the same throughout, and unknown fields are refused, so a typo can't hide a
-conflict or dodge a cap unless it's declared too. Even then it's refused if it differs from another
-name only in case, in invisible characters, or in the kind or amount of space around its words. For
-that, I, i, İ and ı are one letter, and a control character that isn't spacing is invisible. The
-apostrophes U+0027, U+2018, U+2019 and U+02BC are one character, and so are the hyphens U+002D,
-U+2010 to U+2015 and U+2212. Accents count, so "José" and "Jose" differ. **Other look-alikes, such
-as letters of different alphabets, aren't caught.**
+so are career stages, but if any is declared then every proposal needs one.
 
-List the proposals in an order drawn by lot, since it settles the last ties.
+Each name has to be declared and spelled the same throughout, and unknown fields are refused. So a
+typo can't hide a conflict or dodge a cap unless it's declared too. Even then it's refused if it
+differs from another name only in these ways:
 
-## The count
+- It has a different case. The letters I, i, İ and ı all count as one.
+- It has invisible characters, which include any control character that isn't spacing.
+- It has a different kind or amount of space around its words.
+- It has a different apostrophe (U+0027, U+2018, U+2019 or U+02BC) or a different hyphen (U+002D,
+  U+2010 to U+2015 or U+2212).
+
+Accents count, so "José" and "Jose" differ. **Other look-alikes, such as letters of different
+alphabets, aren't caught.**
+
+## The command and its report
+
+Give `-` in place of the file to read standard input. The command exits with 0 after a count, even
+if a place is unfilled. It exits with 1 if the election is refused, with 2 for a wrong command line
+or an unreadable file, and with 3 if the report couldn't be written.
+
+Below the nominees, the report gives any place that couldn't be filled. It also flags each nominee
+that no reviewer who may vote for it ranked, as can happen when a reserved place needs it:
+
+    Unranked: D is nominated, though no ballot has a usable preference for it.
+
+The report says how many conflicts of interest were declared. It's the same whether or not a
+reviewer ranked a proposal that they have a conflict with, and wherever they ranked it.
+
+Outside the tables, an id that has a comma is put in double quotes, as in `replaced by "Lee, Wu"`.
+The name of a department or a career stage never is. **A double quote in an id is neither escaped
+nor refused,** so two proposals called `"Lee` and `Wu"` are listed just as the one id `Lee, Wu` is.
+The direction marks U+200E, U+200F and U+061C are left out of the whole report.
+
+## How the votes are counted
 
 Each conflicted preference is first removed from that reviewer's ballot, and their later preferences
 move up. The quota is the ballots that still have a preference, divided by one more than the places
@@ -76,8 +162,10 @@ that applies:
 Votes move to the ballot's next continuing choice, and are *exhausted* if it has none. Those held by
 continuing proposals are *active*, and those held by nominees are *retained*. A tie is settled by
 the latest stage at which the proposals differed, then by second preferences, third and so on, then
-by any casting vote, and last by the order of the list. [NOTES.md](NOTES.md) has the rules that the
-spec doesn't give.
+by any casting vote, and last by the order of the list.
+
+Nothing is rounded in the count. The tables show three decimal places, and give the exact fraction
+beside any number that isn't whole.
 
 One quota covers open and reserved places alike, so **a cap or a reserved place can let a minority's
 favorite take an open place.** Say that there are two places, and one is reserved for D. Of thirteen
@@ -115,10 +203,10 @@ Keeping them outranks filling a place, even a reserved one. It also outranks the
 final list can differ from a fresh count's,** and a proposal that exceeds a recount's quota can lose
 to a kept nominee that doesn't.
 
-**The order of `withdrawn_after_count` can pick the nominees.** In the example, P11 then P17 brings
-in P07 and P12, while P17 then P11 brings in P08 and P13. So list withdrawals as they arrived, and
-draw lots between any that arrived together. The report warns of this when two or more withdraw
-after the count, and at least one was a nominee at its turn.
+**The order of `withdrawn_after_count` can pick the nominees.** Among the nineteen teams in
+examples/, P11 then P17 brings in P07 and P12, while P17 then P11 brings in P08 and P13. So list
+withdrawals as they arrived, and draw lots between any that arrived together. The report warns of
+this when two or more withdraw after the count, and at least one was a nominee at its turn.
 
 The report begins with the nominees as they now stand, with replacements at the end, and a line for
 each withdrawal. The recounts follow the first count. With `--alternates`, it also says who would
@@ -183,105 +271,74 @@ prints.
 `Election.casting_vote` is an optional `Ballot`. A `Tie` that it settled has `:casting_vote` as its
 `settled_by`.
 
-## What's proved, and what isn't
+## More on the proofs and tests
 
-The proofs show that no vote is lost or made up, that no ballot counts for a proposal that its
-reviewer has a conflict with, and that no cap is exceeded. **That the right proposals win, and that
-every place is filled that could be, is only tested.**
+`stet prove` checks the proofs, and `stet test --scripts` runs the tests. The main claims are on
+`count.run` in [src/count.stet](src/count.stet), which `nominate.run` just calls. They begin at the
+`Election` and stop at the `Outcome`, and they rely on the claims of Stet's own packages.
 
-The claims are on `count.run`, in [src/count.stet](src/count.stet), which `nominate.run` just calls.
-Proved of the first count and of every recount that it returns:
+### The count and each recount
 
-- The count starts with the proposals that have withdrawn so far out, and all the others continuing.
-  Each later stage nominates or excludes just the proposals that it says it does, and no decision is
-  undone. So there's at most one later stage for each proposal, and the stages can't go on forever.
-- It nominates different proposals, and they're the ones that its last stage shows as nominated.
-- At every stage, the active, retained and exhausted votes add up exactly to the ballots cast. The
-  active ones are the continuing proposals', the retained ones are the nominees', and a proposal
-  that's out has none.
-- At every stage, the parts of each ballot add up to one vote, and each proposal's votes come only
-  from ballots whose reviewers declared no conflict with it.
-- At every stage, each part of a ballot that no nominee retains is with the best choice on it that's
-  still continuing and has no conflict. It's exhausted only if there's none.
-- The quota is the number of ballots with a usable preference, divided by one more than the number
-  of nominees. A proposal that's said to exceed it did so, and then retains exactly the quota.
-- There are no more nominees than places, and no department or career stage has more than its cap.
-- A proposal that's said to be excluded by a cap is in the group that's named, and that group is at
-  its cap by the end of the count.
+It's proved that:
 
-Proved of the withdrawals and the final list:
+- Each ballot stays one whole vote. Any part that no nominee retains is with its best continuing
+  choice that has no conflict, and is exhausted only if there's none.
+- The active and retained totals match the proposals' votes, and a proposal that's out has none.
+- Each stage nominates or excludes just the proposals that it says it does, and nothing is undone.
+- The quota is the ballots with a usable preference, divided by one more than the number of
+  nominees. A proposal that's said to exceed it did, and then retains exactly the quota.
+- A cap that's blamed for an exclusion is that proposal's, and is full by the end of the count.
 
-- A nominee loses its place only by withdrawing, and no withdrawn proposal is on the final list.
-- Each withdrawal is listed once, in order. There's a recount just when a nominee withdraws after
-  the count and a remaining proposal fits beside the others. It nominates all of those others, and
-  the rest that it nominates are the replacements.
-- The final list is the first count's nominees and then the replacements, in the order nominated,
-  less those that withdrew. They're different proposals, within the places and the caps.
-- If alternates are asked for, each nominee has an entry. Any replacements in it haven't withdrawn,
-  aren't nominees already, and fit beside the other nominees. Who they are is only tested.
-- Every department or career stage that's short of its reserved places is listed, with the numbers
-  of nominees and remaining proposals that it has, and no other group is listed.
-- A nominee is listed as unranked exactly when no reviewer who's free to vote for it ranked it. That
-  list is in the order of the nominees, and has no other proposal.
+What's proved of the quota rests on one rule that's checked on every call, which is that reducing a
+fraction leaves its value alone. The same goes for any amount that's read as a fraction.
 
-Also proved:
+Who wins, and the share that a surplus passes on, are only tested. Besides the slow model, the tests
+try every list that the caps allow, to see that none fills more places or more reserved places. They
+also check that, without limits, each bloc of reviewers gets its share of the first count.
 
-- Removing conflicts drops just the conflicted preferences, and keeps the rest in order. The
-  rankings that it leaves are the same whether or not a conflict was ranked, and wherever it was.
-  That the whole report is then the same is only tested.
-- Every conflict of the chair's is found, and no other. Removing them from the casting vote drops
-  just those, and keeps the order.
+### Withdrawals and the final list
+
+It's proved that:
+
+- Withdrawals take effect in the order listed. There's a recount just when a nominee withdraws after
+  the count and a remaining proposal fits beside the others, and it nominates all of those others.
+- The final list is the first count's nominees and then the replacements, less those that withdrew.
+- Any alternate hasn't withdrawn, isn't a nominee already, and fits beside the other nominees.
+- Just the groups that are short of reserved places are listed, each with its true numbers.
+- A nominee is listed as unranked exactly when no reviewer who's free to vote for it ranked it.
+
+It's only tested that the right replacements come in, that an alternate is who would really get the
+place, and that withdrawing before the count is the same as being edited out.
+
+### Ties and the casting vote
+
+It's proved that:
+
 - Proposals are sorted by votes, earlier stages, later preferences, the casting vote and the list,
-  and none of those overrules one before it. A tie with a continuing conflict of the chair's is
-  sorted by the list alone, and the casting vote is never its reason. Only the sorting is proved.
-  That the count gives it the right figures and conflicts, follows its answer and reports the right
-  reason is only tested.
-- An election is refused if a name is undeclared or declared twice, a proposal lacks the career
-  stage that it needs, a reviewer has two ballots, a ballot or the casting vote ranks a proposal
-  twice, a proposal withdraws twice, or no ballot has a usable preference for a proposal that's in
-  the first count. No other `Election` is refused.
+  and none of those overrules one before it.
+- A tie with a continuing conflict of the chair's is sorted by the list alone.
+- All of the chair's conflicts are found, and just those are removed from the casting vote.
 
-The proofs begin at the `Election` and stop at the `Outcome`, so they cover neither the JSON nor the
-printed report. They don't rule out a crash or a hang, and they rely on the claims of Stet's own
-packages, such as `big`.
+It's only tested that the count gives the sorting the right figures and conflicts, follows its
+answer and reports the right reason.
 
-Checked on every call: reducing a fraction to its lowest terms leaves its value alone. What's proved
-of the quota, and of amounts that are read as fractions, rests on that check.
+### Refusals
 
-Only tested:
+It's proved that an `Election` is refused for these faults, and for no others:
 
-- Who wins, and the votes at each stage: that the strongest proposal is nominated and the weakest
-  eliminated, how ties are settled, and that a surplus takes the same share of each ballot. These
-  are compared with a separate slow model, on 3,000 random elections of up to seven proposals, on
-  300 of nineteen, and on the example.
-- That reserved places are filled where they can be, and that no place is wasted. The nominees are
-  compared with every list that the caps allow, in 3,000 small elections, and in 1,000 of nineteen
-  proposals for three to five places.
-- That without limits each bloc of reviewers gets its share of the first count, at both sizes.
-- Who wins a recount, and the reasons that it gives. The whole report is compared with the model's,
-  for 2,000 small elections with withdrawals and 100 of nineteen proposals.
-- That a recount fills all the places and reserved places that it can, and that an alternate is
-  exactly who comes in if that nominee withdraws next, each in about 1,000 elections.
-- That the report warns of the order of withdrawals if shuffling them changes the nominees, in 1,000
-  elections.
-- That withdrawing before the count is the same as being edited out, in 600 elections.
-- That the casting vote settles the right ties, in recounts too. For 1,000 elections each, the whole
-  report is the model's, the list orders every tie that has a conflict of the chair's, and the first
-  decision that the casting vote changes is one that the ballots leave open. With no such conflict,
-  the nominees and alternates are those that listing the chair's choices first would give.
-- That an empty casting vote changes nothing, and that the report is the same whether or not the
-  chair ranks a conflict, each in 500 elections.
-- That an election which isn't refused is counted to the end, without a crash or a hang.
-- The printed report. Every line of it, with each figure and reason, is compared with the model's,
-  for 3,000 small elections and 500 of nineteen proposals.
-- That a choice which the votes alone don't explain is given a reason.
-- That the report is the same with conflicted preferences left out, added or moved, in 300 small
-  elections and 600 of nineteen proposals, and in 200 more with withdrawals and alternates.
-- The numbers of conflicts declared and of preferences removed.
-- That the report doesn't depend on who cast which ballot, and that no name can add a line to it.
-- That ids with commas are quoted in every sentence, and that direction marks change nothing, in 500
-  and 200 elections.
-- Which names look so alike that they count as one name declared twice. Every character is tried,
-  and so are 2,500 names that are retyped with a mix of changes.
-- Reading the JSON, the reason that's given for a refusal, and the command's exit codes.
-- That another program can add the library and count with it.
+- A name is undeclared or declared twice, or a proposal lacks the career stage that it needs.
+- A reviewer has two ballots, a ranking has a proposal twice, or a proposal withdraws twice.
+- No ballot has a usable preference for a proposal that's in the first count.
+
+Which names look so alike that they count as one is only tested, though on every character. The
+reason that's given for a refusal and the command's exit codes are only tested too.
+
+### The report
+
+It's proved that removing conflicts drops just those preferences, and leaves the same rankings
+whether or not a conflict was ranked. That the whole report is then the same is only tested.
+
+Everything else about the report is only tested too. Each line is compared with the model's, for
+thousands of elections of up to nineteen proposals. Other tests check that it doesn't depend on who
+cast which ballot, that no name can add a line, and that it warns if the order of withdrawals
+matters.
